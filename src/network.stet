@@ -2,6 +2,8 @@
 // older than another, and a chain is a list of the numbers of links that join end to end.
 part proofs/network
 
+import graph
+
 pub data Link { older: Size, younger: Size }
 
 pub type Network {
@@ -9,8 +11,9 @@ pub type Network {
   pub readonly links: List<Link>,
   // For each feature, the links in which it's the older one.
   leaving: List<List<Size>>,
+  ranks: List<Size>,
 }
-  claim @leaving.size == @feature_count
+  claim @leaving.size == @feature_count and @ranks.size == @feature_count
   claim every link in @links {
     link.older < @feature_count and link.younger < @feature_count
   }
@@ -24,6 +27,12 @@ pub spec fn is_chain(links: [Link], chain: [Size], from: Int, to: Int) -> Bool {
     and every i in 1..chain.size { links[chain[i - 1]].younger == links[chain[i]].older }
 }
 
+pub spec fn is_loop(links: [Link], chain: [Size]) -> Bool {
+  chain.size > 0
+    and chain[0] < links.size
+    and is_chain(links, chain, links[chain[0]].older, links[chain[0]].older)
+}
+
 pub fn Network.new(feature_count: Size, take links: List<Link>) -> Network {
   require every link in links { link.older < feature_count and link.younger < feature_count }
   claim result.feature_count == feature_count and result.links == old links
@@ -35,11 +44,56 @@ pub fn Network.new(feature_count: Size, take links: List<Link>) -> Network {
     leaving[link.older].push(number)
   }
 
-  Network { feature_count, links, leaving }
+  ranks = rank_features(feature_count, links)
+  Network { feature_count, links, leaving, ranks }
 }
 
-// How many links it took a search to reach a feature, and the last of them. The start has none.
-type Arrival { depth: Size, link: Size? }
+// Ranks the features in depth-first postorder, so that a link only leads to a lower rank if it's
+// part of a loop. Any ranks would give right answers, but these make `shortest_loop` fast.
+fn rank_features(feature_count: Size, links: [Link]) -> List<Size> {
+  claim result.size == feature_count
+
+  edges = links.map(link => (Int(link.younger), Int(link.older)))
+  to_older = graph.Graph.from_edges(feature_count, edges) else panic("over 2^30 features or links")
+  var ranks = List<Size>.filled(feature_count, 0)
+  for rank, feature in to_older.postorder(List.filled_by(feature_count, feature => feature)) {
+    ranks[feature] = rank
+  }
+
+  ranks
+}
+
+// Returns a loop with the fewest links, if there's any.
+//
+// Every loop has a feature of the highest rank, so a search from each feature can leave out those
+// that outrank it. Most searches then end at once, and where there's no loop, they all do.
+pub fn Network.shortest_loop(self) -> List<Size>? {
+  claim if result is some(chain) { is_loop(@links, chain) }
+  claim every other: List<Size> {
+    if is_loop(@links, other) { result is some(chain) and chain.size <= other.size }
+  }
+
+  var shortest: List<Size>? = none
+  for feature, max_rank in @ranks {
+    invariant if shortest is some(chain) { is_loop(@links, chain) }
+    invariant every other: List<Size> {
+      if starts_at_peak(@links, @ranks, other) and @links[other[0]].older < feature {
+        shortest is some(chain) and chain.size <= other.size
+      }
+    }
+
+    max_links = if shortest is some(chain) { chain.size - 1 } else { Int.max_value() }
+    if @search(feature, feature, Limits { max_links, max_rank }) is some(chain) { shortest = chain }
+  }
+
+  prove every other: List<Size> {
+    if is_loop(@links, other) { shortest is some(chain) and chain.size <= other.size }
+  } by {
+    can_start_at_peak(@links, @ranks, other)
+  }
+
+  shortest
+}
 
 // Returns a chain with the fewest links, if there's any. It has at least one, even if `from` is
 // `to`.
@@ -50,24 +104,48 @@ pub fn Network.shortest_chain(self, from: Size, to: Size) -> List<Size>? {
     if is_chain(@links, other, from, to) { result is some(chain) and chain.size <= other.size }
   }
 
+  @search(from, to, Limits {})
+}
+
+// How far a search may go, and the highest rank that it may pass through.
+type Limits { max_links: Int = Int.max_value(), max_rank: Int = Int.max_value() }
+
+// How many links it took a search to reach a feature, and the last of them. The start has none.
+type Arrival { depth: Size, link: Size? }
+
+// Searches breadth first for the shortest of the chains that are within the limits.
+fn Network.search(self, from: Size, to: Size, limits: Limits) -> List<Size>? {
+  require from < @feature_count
+  claim if result is some(chain) {
+    is_chain(@links, chain, from, to) and chain.size <= limits.max_links
+  }
+
+  claim every other: List<Size> {
+    if is_chain(@links, other, from, to)
+        and other.size <= limits.max_links
+        and stays_within(@links, @ranks, other, limits.max_rank) {
+      result is some(chain) and chain.size <= other.size
+    }
+  }
+
   var arrivals = Map<Size, Arrival>(), frontier: List<Size> = [from], depth: Size = 0
   arrivals[from] = Arrival { depth, link: none }
-  while not frontier.is_empty() {
+  while depth < limits.max_links and not frontier.is_empty() {
     invariant leads_back(@links, arrivals, from)
     invariant is_frontier(arrivals, frontier, depth)
     invariant every feature in frontier { feature < @feature_count }
-    invariant is_explored(@links, arrivals, depth, to)
+    invariant is_explored(@links, @ranks, limits.max_rank, arrivals, depth, to)
 
     if @link_between(frontier, to) is some(last) {
-      proof no_chain_within(@links, arrivals, depth, from, to)
+      proof no_chain_within(@links, @ranks, limits.max_rank, arrivals, depth, from, to)
       return @trace_back(arrivals, from, last)
     }
 
-    frontier = @spread(edit arrivals, frontier, depth)
+    frontier = @spread(edit arrivals, frontier, depth, limits.max_rank)
     depth += 1
   }
 
-  proof no_chain_within(@links, arrivals, depth, from, to)
+  proof no_chain_within(@links, @ranks, limits.max_rank, arrivals, depth, from, to)
   none
 }
 
@@ -97,29 +175,39 @@ fn Network.spread(
   edit arrivals: Map<Size, Arrival>,
   frontier: [Size],
   depth: Size,
+  max_rank: Int,
 ) -> List<Size> {
   claim has_grown(@links, old arrivals, arrivals, frontier, result, depth)
   claim every link in @links {
-    if frontier.has(link.older) { arrivals.has(link.younger) }
+    if frontier.has(link.older) {
+      arrivals.has(link.younger) or @ranks[link.younger] > max_rank
+    }
   }
 
   var next = List<Size>()
   for at, feature in frontier {
     invariant has_grown(@links, old arrivals, arrivals, frontier, next, depth)
     invariant every link in @links {
-      if frontier[..at].has(link.older) { arrivals.has(link.younger) }
+      if frontier[..at].has(link.older) {
+        arrivals.has(link.younger) or @ranks[link.younger] > max_rank
+      }
     }
 
     for done, number in @leaving[feature] {
       invariant has_grown(@links, old arrivals, arrivals, frontier, next, depth)
       invariant every link in @links {
-        if frontier[..at].has(link.older) { arrivals.has(link.younger) }
+        if frontier[..at].has(link.older) {
+          arrivals.has(link.younger) or @ranks[link.younger] > max_rank
+        }
       }
 
-      invariant every i in 0..done { arrivals.has(@links[@leaving[feature][i]].younger) }
+      invariant every i in 0..done {
+        reached = @links[@leaving[feature][i]].younger
+        arrivals.has(reached) or @ranks[reached] > max_rank
+      }
 
       younger = @links[number].younger
-      if arrivals.has(younger) { continue }
+      if @ranks[younger] > max_rank or arrivals.has(younger) { continue }
       arrivals[younger] = Arrival { depth: depth + 1, link: number }
       next.push(younger)
     }

@@ -16,3 +16,28 @@ test "a chain only leads back to its start around a loop" {
   expect network.shortest_chain(1, 1) == [1, 2]
   expect network.shortest_chain(3, 3) == [3]
 }
+
+test "two ways to the same feature aren't a loop" {
+  expect network_of(0, []).shortest_loop() is none
+  expect network_of(4, [(0, 1), (0, 2), (1, 3), (2, 3), (0, 1)]).shortest_loop() is none
+}
+
+test "the shortest loop is found, whether it comes before, after or inside a longer one" {
+  long: List<(Size, Size)> = [(0, 1), (1, 2), (2, 3), (3, 0)]
+  expect network_of(6, [(4, 5), (5, 4)] + long).shortest_loop()?.sorted() == [0, 1]
+  expect network_of(6, long + [(4, 5), (5, 4)]).shortest_loop()?.sorted() == [4, 5]
+  expect network_of(4, long + [(1, 3)]).shortest_loop()?.sorted() == [0, 3, 4]
+  expect network_of(4, long + [(2, 2)]).shortest_loop() == [4]
+}
+
+type Feature = Size where it < 8
+
+// The speed of `shortest_loop` rests on this.
+test "a link only leads to a lower rank if it's part of a loop" (pairs: List<(Feature, Feature)>) {
+  network = network_of(8, pairs.map(((older, younger)) => (Size(older), Size(younger))))
+  for link in network.links {
+    if network.ranks[link.younger] <= network.ranks[link.older] {
+      expect network.shortest_chain(link.younger, link.older) is not none
+    }
+  }
+}

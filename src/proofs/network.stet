@@ -54,13 +54,32 @@ spec fn has_grown(
     }
 }
 
-// Each link out of a feature that's nearer than `depth` has been followed, and none led to `to`.
-spec fn is_explored(links: [Link], arrivals: Map<Size, Arrival>, depth: Int, to: Int) -> Bool {
+spec fn is_within(ranks: [Size], feature: Size, max_rank: Int) -> Bool {
+  feature < ranks.size and ranks[feature] <= max_rank
+}
+
+spec fn stays_within(links: [Link], ranks: [Size], chain: [Size], max_rank: Int) -> Bool {
+  every number in chain {
+    number < links.size and is_within(ranks, links[number].older, max_rank)
+  }
+}
+
+// Each link out of a feature that's nearer than `depth` has been followed, unless it led above
+// `max_rank`, and none led to `to`.
+spec fn is_explored(
+  links: [Link],
+  ranks: [Size],
+  max_rank: Int,
+  arrivals: Map<Size, Arrival>,
+  depth: Int,
+  to: Int,
+) -> Bool {
   every link in links {
     if arrivals.get(link.older) is some(older) and older.depth < depth {
       link.younger != to
-        and arrivals.get(link.younger) is some(younger)
-        and younger.depth <= older.depth + 1
+        and if is_within(ranks, link.younger, max_rank) {
+          arrivals.get(link.younger) is some(younger) and younger.depth <= older.depth + 1
+        }
     }
   }
 }
@@ -68,6 +87,8 @@ spec fn is_explored(links: [Link], arrivals: Map<Size, Arrival>, depth: Int, to:
 // So any chain to `to` is longer than `depth`, and passes through a feature at that depth.
 proof fn no_chain_within(
   links: [Link],
+  ranks: [Size],
+  max_rank: Int,
   arrivals: Map<Size, Arrival>,
   depth: Int,
   from: Size,
@@ -75,25 +96,27 @@ proof fn no_chain_within(
 ) {
   require depth >= 0
   require arrivals.get(from) is some(start) and start.depth == 0
-  require is_explored(links, arrivals, depth, to)
+  require is_explored(links, ranks, max_rank, arrivals, depth, to)
   claim every chain: List<Size> {
-    if is_chain(links, chain, from, to) {
+    if is_chain(links, chain, from, to) and stays_within(links, ranks, chain, max_rank) {
       chain.size > depth and any _, arrival in arrivals { arrival.depth >= depth }
     }
   }
 
   prove every chain: List<Size> {
-    if is_chain(links, chain, from, to) {
+    if is_chain(links, chain, from, to) and stays_within(links, ranks, chain, max_rank) {
       chain.size > depth and any _, arrival in arrivals { arrival.depth >= depth }
     }
   } by {
-    reaches_link(links, arrivals, depth, chain, from, to, chain.size - 1)
+    reaches_link(links, ranks, max_rank, arrivals, depth, chain, from, to, chain.size - 1)
   }
 }
 
 // A search keeps up with a chain until it comes to the depth that it has explored.
 proof fn reaches_link(
   links: [Link],
+  ranks: [Size],
+  max_rank: Int,
   arrivals: Map<Size, Arrival>,
   depth: Int,
   chain: [Size],
@@ -102,13 +125,48 @@ proof fn reaches_link(
   at: Int,
 ) {
   require is_chain(links, chain, from, to) and 0 <= at < chain.size
+  require stays_within(links, ranks, chain, max_rank)
   require arrivals.get(from) is some(start) and start.depth == 0
-  require is_explored(links, arrivals, depth, to)
+  require is_explored(links, ranks, max_rank, arrivals, depth, to)
   decreases at
   claim (arrivals.get(links[chain[at]].older) is some(arrival) and arrival.depth <= at)
     or (at >= depth and any _, arrival in arrivals { arrival.depth >= depth })
 
   if at > 0 {
-    reaches_link(links, arrivals, depth, chain, from, to, at - 1)
+    reaches_link(links, ranks, max_rank, arrivals, depth, chain, from, to, at - 1)
   }
+}
+
+// A loop in which no feature outranks the first.
+spec fn starts_at_peak(links: [Link], ranks: [Size], chain: [Size]) -> Bool {
+  is_loop(links, chain)
+    and links[chain[0]].older < ranks.size
+    and stays_within(links, ranks, chain, ranks[links[chain[0]].older])
+}
+
+// The position in a chain of the feature with the highest rank.
+spec fn peak(links: [Link], ranks: [Size], chain: [Size]) -> Int {
+  require chain.size > 0
+  require every number in chain { number < links.size and links[number].older < ranks.size }
+  claim 0 <= result < chain.size
+  claim stays_within(links, ranks, chain, ranks[links[chain[result]].older])
+
+  last = chain.size - 1
+  if last == 0 { return 0 }
+  earlier = peak(links, ranks, chain[..last])
+  if ranks[links[chain[last]].older] > ranks[links[chain[earlier]].older] { last } else { earlier }
+}
+
+// Any loop can be turned so that it starts there.
+proof fn can_start_at_peak(links: [Link], ranks: [Size], chain: List<Size>) {
+  require is_loop(links, chain) and chain.size <= Size.max_items()
+  require every link in links { link.older < ranks.size }
+  claim any turned: List<Size> {
+    turned.size == chain.size and starts_at_peak(links, ranks, turned)
+  }
+
+  at = peak(links, ranks, chain)
+  turned = chain[at..] + chain[..at]
+  prove is_loop(links, turned)
+  prove starts_at_peak(links, ranks, turned)
 }
