@@ -1,0 +1,62 @@
+import ./observation { Relation }
+
+// Each entry is a label, a subject, a relation and an object.
+fn notebook_of(entries: [(Str, Str, Relation, Str)]) -> Notebook {
+  var book = Notebook()
+  for (label, subject, relation, object) in entries {
+    book.add(Observation(label, subject, relation, object))
+  }
+
+  book
+}
+
+fn labels(observations: [Observation]) -> Text { observations.map(seen => seen.label).join(" ") }
+
+fn conflict_in(book: Notebook) -> Text? {
+  _ = AgeOrder(book) catch conflict {
+    return labels(conflict.observations.sorted_by(seen => seen.label[..]))
+  }
+
+  none
+}
+
+fn outcrop() -> Notebook {
+  notebook_of([
+    ("I1", "conglomerate", :encloses, "granite"),
+    ("S1", "shale", :overlies, "conglomerate"),
+    ("C1", "dike", :cuts, "shale"),
+    ("C2", "vein", :cuts, "conglomerate"),
+  ])
+}
+
+test "observations that fit together have no conflict" {
+  expect conflict_in(Notebook()) is none
+  expect conflict_in(outcrop()) is none
+}
+
+test "a feature that cuts itself is a conflict of one" {
+  expect conflict_in(notebook_of([("C1", "dike", :cuts, "dike")])) == "C1"
+}
+
+test "the smallest conflict comes first, and each withdrawal shows the next" {
+  var book = outcrop()
+  book.add(Observation("C3", "granite", :cuts, "dike"))
+  book.add(Observation("I2", "conglomerate", :encloses, "vein"))
+  expect conflict_in(book) == "C2 I2"
+  book.withdraw("I2")
+  expect conflict_in(book) == "C1 C3 I1 S1"
+  book.withdraw("S1")
+  expect conflict_in(book) is none
+}
+
+test "a conflict remains while a second observation says the same thing" {
+  var book = notebook_of([
+    ("S1", "shale", :overlies, "chalk"),
+    ("S2", "shale", :overlies, "chalk"),
+    ("S3", "chalk", :overlies, "shale"),
+  ])
+
+  expect conflict_in(book) == "S1 S3"
+  book.withdraw("S1")
+  expect conflict_in(book) == "S2 S3"
+}

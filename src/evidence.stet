@@ -1,0 +1,60 @@
+// What it means for observations to prove something, or to contradict themselves. Only claims use
+// this module.
+import ./observation { Observation }
+
+pub spec fn is_drawn_from(part: [Observation], whole: [Observation]) -> Bool {
+  every seen in part { whole.has(seen) }
+}
+
+// The observations join end to end, from the feature `older` to the feature `younger`.
+pub spec fn is_chain(chain: [Observation], older: Str, younger: Str) -> Bool {
+  chain.size > 0
+    and chain[0].older() == older
+    and chain[chain.size - 1].younger() == younger
+    and every i in 1..chain.size { chain[i - 1].younger() == chain[i].older() }
+}
+
+// A chain that makes a feature older than itself.
+pub spec fn is_loop(chain: [Observation]) -> Bool {
+  chain.size > 0 and is_chain(chain, chain[0].older(), chain[0].older())
+}
+
+// One way that the past might have gone, which gives each feature an age.
+pub spec data History { ages: SpecMap<Text, Int> }
+
+pub spec fn History.age(self, feature: Str) -> Int { @ages.get(feature) else 0 }
+
+pub spec fn History.fits(self, observations: [Observation]) -> Bool {
+  every seen in observations { @age(seen.older()) > @age(seen.younger()) }
+}
+
+pub spec fn can_all_be_true(observations: [Observation]) -> Bool {
+  any history: History { history.fits(observations) }
+}
+
+// A chain puts its ends in order in every history that fits it.
+pub proof fn chain_orders_its_ends(
+  chain: [Observation],
+  older: Str,
+  younger: Str,
+  history: History,
+) {
+  require is_chain(chain, older, younger) and history.fits(chain)
+  claim history.age(older) > history.age(younger)
+
+  last = chain.size - 1
+  if last > 0 {
+    chain_orders_its_ends(chain[..last], older, chain[last].older(), history)
+  }
+}
+
+pub proof fn loop_is_impossible(chain: [Observation]) {
+  require is_loop(chain)
+  claim not can_all_be_true(chain)
+
+  prove every history: History {
+    if history.fits(chain) { false }
+  } by {
+    chain_orders_its_ends(chain, chain[0].older(), chain[0].older(), history)
+  }
+}
