@@ -1,7 +1,7 @@
 // The order of age that a notebook's observations give, or the conflict that rules one out.
 part proofs/age_order
 
-import ./evidence { can_all_be_true, is_chain, is_drawn_from, is_loop }
+import ./evidence { History, can_all_be_true, is_chain, is_drawn_from, is_loop }
 import ./network { Link, Network }
 import ./notebook { Notebook }
 import ./observation { Observation }
@@ -24,6 +24,20 @@ pub Conflict is Shown {
   fn text(self) -> Text {
     "a contradiction in {@observations.map(seen => seen.label).join(", ")}"
   }
+}
+
+// How the first feature's age compares with the second's. The observations that prove it run from
+// the older of the two to the younger.
+pub type Answer =
+  | older(List<Observation>)
+  | younger(List<Observation>)
+  | undetermined
+  | same_feature
+
+pub data UnknownFeature { name: Text }
+
+pub UnknownFeature is Shown {
+  fn text(self) -> Text { "no observation names the feature \"{@name}\"" }
 }
 
 // Fails with a smallest Conflict if the observations that stand can't all be true.
@@ -84,6 +98,88 @@ pub fn AgeOrder.new(notebook: Notebook) -> AgeOrder {
 
 // Whether any observation names this feature, even one that has been withdrawn.
 pub fn AgeOrder.has_feature(self, name: Str) -> Bool { @numbers.has(name) }
+
+// Says whether `first` is older than `second`, citing as few observations as will prove it.
+pub fn AgeOrder.compare(self, first: Str, second: Str) -> Answer {
+  claim succeeds == (@has_feature(first) and @has_feature(second))
+  claim if succeeds {
+    match result {
+      :older(cited) => @is_best_proof(cited, first, second)
+      :younger(cited) => @is_best_proof(cited, second, first)
+      :undetermined =>
+        first != second and @has_no_chain(first, second) and @has_no_chain(second, first)
+      :same_feature => first == second
+    }
+  }
+
+  // Nobody is given an order that could be wrong while the observations cited are right.
+  claim every history: History {
+    if succeeds {
+      match result {
+        :older(cited) => if history.fits(cited) { history.age(first) > history.age(second) }
+        :younger(cited) => if history.fits(cited) { history.age(first) < history.age(second) }
+        :undetermined | :same_feature => true
+      }
+    }
+  }
+
+  if not @has_feature(first) { fail UnknownFeature { name: first } }
+  if not @has_feature(second) { fail UnknownFeature { name: second } }
+  if first == second { return :same_feature }
+  if @chain_between(first, second) is some(cited) { return :older(cited) }
+  if @chain_between(second, first) is some(cited) { return :younger(cited) }
+  :undetermined
+}
+
+// `cited` is a chain of these observations, and there's none shorter.
+pub spec fn AgeOrder.is_best_proof(self, cited: [Observation], older: Str, younger: Str) -> Bool {
+  is_drawn_from(cited, @observations)
+    and is_chain(cited, older, younger)
+    and every other: List<Observation> {
+      if is_drawn_from(other, @observations) and is_chain(other, older, younger) {
+        cited.size <= other.size
+      }
+    }
+}
+
+pub spec fn AgeOrder.has_no_chain(self, older: Str, younger: Str) -> Bool {
+  every chain: List<Observation> {
+    not (is_drawn_from(chain, @observations) and is_chain(chain, older, younger))
+  }
+}
+
+fn AgeOrder.chain_between(self, older: Str, younger: Str) -> List<Observation>? {
+  require @has_feature(older) and @has_feature(younger)
+  claim if result is some(cited) {
+    @is_best_proof(cited, older, younger)
+  } else {
+    @has_no_chain(older, younger)
+  }
+
+  claim every history: History {
+    if result is some(cited) and history.fits(cited) { history.age(older) > history.age(younger) }
+  }
+
+  found = @links.shortest_chain(@numbers[older], @numbers[younger])
+  prove every other: List<Observation> {
+    if is_drawn_from(other, @observations) and is_chain(other, older, younger) {
+      found is some(chain) and chain.size <= other.size
+    }
+  } by {
+    chain_has_links(@observations, @numbers, @links.links, other, older, younger)
+  }
+
+  chain = try found
+  cited = cite(@observations, chain)
+  proof links_have_chain(@observations, @numbers, @links.links, chain, cited, older, younger)
+  prove every history: History {
+    if history.fits(cited) { history.age(older) > history.age(younger) }
+  } by {
+    evidence.chain_orders_its_ends(cited, older, younger, history)
+  }
+
+  cited
+}
 
 pub spec fn is_named_in(name: Str, observations: [Observation]) -> Bool {
   any seen in observations { seen.subject == name or seen.object == name }

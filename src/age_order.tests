@@ -60,3 +60,42 @@ test "a conflict remains while a second observation says the same thing" {
   book.withdraw("S1")
   expect conflict_in(book) == "S2 S3"
 }
+
+fn ask(book: Notebook, first: Str, second: Str) -> Text {
+  match AgeOrder(book).compare(first, second) {
+    :older(cited) => "older by {labels(cited)}"
+    :younger(cited) => "younger by {labels(cited)}"
+    :undetermined => "undetermined"
+    :same_feature => "same"
+  }
+}
+
+test "a proof can use all three principles, and runs from the older feature to the younger" {
+  expect ask(outcrop(), "granite", "dike") == "older by I1 S1 C1"
+  expect ask(outcrop(), "dike", "granite") == "younger by I1 S1 C1"
+  expect ask(outcrop(), "dike", "dike") == "same"
+}
+
+test "a direct observation is cited in place of a longer proof" {
+  var book = outcrop()
+  book.add(Observation("C3", "dike", :cuts, "granite"))
+  expect ask(book, "granite", "dike") == "older by C3"
+}
+
+test "two features that are only younger than the same rock are undetermined" {
+  expect ask(outcrop(), "vein", "dike") == "undetermined"
+  expect ask(outcrop(), "shale", "vein") == "undetermined"
+}
+
+test "a withdrawn observation proves nothing, but its features are still known" {
+  var book = outcrop()
+  book.withdraw("C1")
+  expect ask(book, "granite", "dike") == "undetermined"
+}
+
+test "a misspelled feature is refused, and isn't called undetermined" {
+  order = AgeOrder(outcrop())
+  expect order.compare("dyke", "shale") fails UnknownFeature { name: "dyke" }
+  expect order.compare("shale", "Dike") fails UnknownFeature { name: "Dike" }
+  expect order.compare("dyke", "dyke") fails UnknownFeature { name: "dyke" }
+}
