@@ -65,6 +65,16 @@ pub fn AgeOrder.new(notebook: Notebook) -> AgeOrder {
     }
   }
 
+  // Any set that can't all be true, of whatever shape, brings a conflict that's no larger.
+  claim every other: List<Observation> {
+    if is_drawn_from(other, standing) and not can_all_be_true(other) {
+      fails conflict and conflict.observations.size <= other.size
+    }
+  }
+
+  // There's an order exactly when the observations can all be true.
+  claim succeeds == can_all_be_true(standing)
+
   observations = notebook.standing()
   numbers = number_features(notebook.observations)
   links = Network(numbers.size, observations.map(seen => link_of(seen, numbers)))
@@ -76,6 +86,14 @@ pub fn AgeOrder.new(notebook: Notebook) -> AgeOrder {
     }
   } by {
     chain_has_links(observations, numbers, links.links, other, other[0].older(), other[0].older())
+  }
+
+  prove every other: List<Observation> {
+    if is_drawn_from(other, observations) and not can_all_be_true(other) {
+      found is some(chain) and chain.size <= other.size
+    }
+  } by {
+    evidence.only_loops_are_impossible(other)
   }
 
   if found is some(chain) {

@@ -1,5 +1,7 @@
 // What it means for observations to prove something, or to contradict themselves. Only claims use
 // this module.
+part proofs/evidence
+
 import ./observation { Observation }
 
 pub spec fn is_drawn_from(part: [Observation], whole: [Observation]) -> Bool {
@@ -17,6 +19,12 @@ pub spec fn is_chain(chain: [Observation], older: Str, younger: Str) -> Bool {
 // A chain that makes a feature older than itself.
 pub spec fn is_loop(chain: [Observation]) -> Bool {
   chain.size > 0 and is_chain(chain, chain[0].older(), chain[0].older())
+}
+
+pub spec fn has_loop(observations: [Observation], max_size: Int) -> Bool {
+  any chain: List<Observation> {
+    is_drawn_from(chain, observations) and is_loop(chain) and chain.size <= max_size
+  }
 }
 
 // One way that the past might have gone, which gives each feature an age.
@@ -57,4 +65,12 @@ pub proof fn loop_is_impossible(chain: [Observation]) {
   } by {
     chain_orders_its_ends(chain, chain[0].older(), chain[0].older(), history)
   }
+}
+
+// So a shortest loop is a smallest set of any kind that contradicts itself.
+pub proof fn only_loops_are_impossible(observations: [Observation]) {
+  require observations.size <= Size.max_items()
+  claim can_all_be_true(observations) or has_loop(observations, observations.size)
+
+  history_fits(observations)
 }
