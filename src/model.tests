@@ -1,0 +1,152 @@
+// Compares the library with a model that knows nothing of chains or loops. The model tries every
+// order in which the features could have formed, and every subset of the observations.
+import ./age_order { AgeOrder }
+import ./notebook { Notebook }
+import ./observation { Observation, Relation }
+
+type Feature = a | b | c | d | e
+
+// The features, in the order that they formed.
+type Timeline = List<Feature>
+
+type Sighting { subject: Feature, relation: Relation, object: Feature }
+
+fn timelines_of(features: [Feature]) -> List<Timeline> {
+  var timelines: List<Timeline> = [[]]
+  for feature in features {
+    timelines = timelines.flat_map(shorter => List.filled_by(shorter.size + 1, at => {
+      shorter[..at] + [feature] + shorter[at..]
+    }))
+  }
+
+  timelines
+}
+
+fn formed_before(timeline: Timeline, first: Feature, second: Feature) -> Bool {
+  timeline.find(first) is some(i) and timeline.find(second) is some(j) and i < j
+}
+
+fn Sighting.is_true_in(self, timeline: Timeline) -> Bool {
+  match @relation {
+    // A layer lying on another is the younger one, and a vein is younger than what it cuts.
+    :overlies | :cuts => formed_before(timeline, @object, @subject)
+    // A fragment is older than the rock enclosing it.
+    :encloses => formed_before(timeline, @object, @subject)
+  }
+}
+
+// A set of sightings has a bit for each one, and a sighting's label is its position.
+type Model { sightings: List<Sighting>, standing: Int, true_in: List<(Timeline, Int)> }
+
+fn Model.new(features: [Feature], take sightings: List<Sighting>) -> Model {
+  var true_in = List<(Timeline, Int)>()
+  for timeline in timelines_of(features) {
+    var set = 0
+    for at, sighting in sightings {
+      if sighting.is_true_in(timeline) { set |= 1 << at }
+    }
+
+    true_in.push((timeline, set))
+  }
+
+  Model { standing: (1 << sightings.size) - 1, sightings, true_in }
+}
+
+fn Model.is_possible(self, set: Int) -> Bool { @true_in.any(((_, holds)) => (set & ~holds) == 0) }
+
+fn Model.proves(self, set: Int, older: Feature, younger: Feature) -> Bool {
+  @true_in.all(
+    ((timeline, holds)) => (set & ~holds) != 0 or formed_before(timeline, older, younger)
+  )
+}
+
+fn Model.smallest_conflict_size(self) -> Int? {
+  var sizes = List<Int>(), set = @standing
+  while set > 0 {
+    if not @is_possible(set) { sizes.push(Int(u64(set).count_ones())) }
+    set = (set - 1) & @standing
+  }
+
+  sizes.min()
+}
+
+fn Model.observation(self, at: Int) -> Observation {
+  sighting = @sightings[at]
+  Observation("{at}", sighting.subject.name, sighting.relation, sighting.object.name)
+}
+
+// Expects that each cited observation stands, is unchanged and is only cited once.
+fn Model.set_of(self, cited: [Observation]) -> Int {
+  var set = 0
+  for seen in cited {
+    at = seen.label.to_int() else panic("every label is a position")
+    expect seen == @observation(at) and (@standing & ~set & (1 << at)) != 0
+    set |= 1 << at
+  }
+
+  set
+}
+
+fn expect_same_answers(model: Model, order: AgeOrder) {
+  expect model.is_possible(model.standing)
+  named =
+    Feature.all.filter(x => model.sightings.any(seen => seen.subject == x or seen.object == x))
+  for first in named {
+    for second in named {
+      match order.compare(first.name, second.name) {
+        :older(cited) => expect model.proves(model.set_of(cited), first, second)
+        :younger(cited) => expect model.proves(model.set_of(cited), second, first)
+        :same_feature => expect first == second
+        :undetermined => {
+          expect first != second
+          expect not model.proves(model.standing, first, second)
+          expect not model.proves(model.standing, second, first)
+        }
+      }
+    }
+  }
+}
+
+// Withdraws one observation from each conflict until there's none, and then asks every question.
+fn expect_agreement(features: [Feature], sightings: [Sighting], choice: u8) {
+  var model = Model(features, sightings), book = Notebook()
+  for at in 0..sightings.size { book.add(model.observation(at)) }
+  loop {
+    order = AgeOrder(book) catch conflict {
+      expect not model.is_possible(model.set_of(conflict.observations))
+      expect model.smallest_conflict_size() == conflict.observations.size
+      doubted = conflict.observations[Int(choice) % conflict.observations.size]
+      book.withdraw(doubted.label)
+      model.standing &= ~model.set_of([doubted])
+      continue
+    }
+
+    expect_same_answers(model, order)
+    return
+  }
+}
+
+type Sightings = List<Sighting> where it.size <= 10
+
+test "any observations of five features agree with the model" (sightings: Sightings, choice: u8) {
+  expect_agreement(Feature.all, sightings, choice)
+}
+
+test "every way of relating four features agrees with the model" {
+  features: List<Feature> = [:a, :b, :c, :d]
+  var possible = List<Sighting>()
+  for subject in features {
+    for object in features {
+      if subject != object { possible.push(Sighting { subject, relation: :cuts, object }) }
+    }
+  }
+
+  for set in 0..1 << possible.size {
+    var sightings = List<Sighting>()
+    for at, sighting in possible {
+      if (set & (1 << at)) != 0 { sightings.push(sighting) }
+    }
+
+    expect_agreement(features, sightings, u8(set % 251))
+  }
+}
