@@ -1,0 +1,117 @@
+// Reads a field file, which looks like this:
+//
+//     # Road cut, north side
+//     S1: shale overlies sandstone
+//     C1: "basalt dike" cuts shale
+//     withdraw S1  # The beds are overturned.
+//
+// A line that can't be read is refused and never skipped, since it may hold an observation.
+import unicode
+import ./notebook { LabelInUse, Notebook, UnknownLabel }
+import ./observation { Observation, Relation }
+
+pub type Problem =
+  | malformed
+  | unknown_relation(Text)
+  | unclosed_quote
+  | blank_name
+  | joined_hash
+  | control_character
+  | label_in_use(LabelInUse)
+  | unknown_label(UnknownLabel)
+
+pub Problem is Shown {
+  fn text(self) -> Text {
+    match self {
+      :malformed => "expected `LABEL: FEATURE RELATION FEATURE` or `withdraw LABEL`, "
+        + "with quotes around a name that has spaces"
+      :unknown_relation(word) =>
+        "\"{word}\" isn't one of {Relation.all.map(each => each.name).join(", ")}"
+      :unclosed_quote => "a quote isn't closed"
+      :blank_name => "a name is blank"
+      :joined_hash =>
+        "put a space after a # that starts a comment, or quotes around a name that starts with #"
+      :control_character => "there's a control character"
+      :label_in_use(reason) => "{reason}"
+      :unknown_label(reason) => "{reason}"
+    }
+  }
+}
+
+// Lines are numbered from 1.
+pub data BadLine { number: Int, problem: Problem }
+
+pub BadLine is Shown {
+  fn text(self) -> Text { "line {@number}: {@problem}" }
+}
+
+type Line = blank | observation(Observation) | withdrawal(Text)
+
+pub fn parse(text: Str) -> Notebook {
+  var book = Notebook(), withdrawals = List<(Int, Text)>()
+  for at, line in text.lines() {
+    number = at + 1
+    entry = parse_line(line) catch problem { fail BadLine { number, problem } }
+    match take entry {
+      :blank => {}
+      :observation(seen) => book.add(seen) catch reason {
+        fail BadLine { number, problem: :label_in_use(reason) }
+      }
+      :withdrawal(label) => withdrawals.push((number, label))
+    }
+  }
+
+  // These come last, so that a withdrawal can be written above its observation.
+  for (number, label) in withdrawals {
+    book.withdraw(label) catch reason { fail BadLine { number, problem: :unknown_label(reason) } }
+  }
+
+  book
+}
+
+// The spelling that `parse` gives a name or a label. Names that differ only in their spacing, or in
+// how an accent was typed, look the same, and would hide a conflict if they were two features.
+pub fn tidy_name(name: Str) -> Text { unicode.nfc(unicode.words(name).join(" ")) }
+
+fn parse_line(line: Str) -> Line {
+  // This covers comments too, where a lone CR could hide the observation that follows it.
+  if line.chars.any(c => c != '\t' and c.is_unsafe_to_print()) { fail Problem.control_character }
+
+  match split_words(line) {
+    [] => :blank
+    ["withdraw", label] => :withdrawal(label)
+    [heading, subject, verb, object] => {
+      label = tidy_name(heading.strip_suffix(":") else fail Problem.malformed)
+      if label.is_empty() { fail Problem.malformed }
+      relation = Relation.from_name(verb) else fail Problem.unknown_relation(verb)
+      :observation(Observation { label, subject, relation, object })
+    }
+    else => fail Problem.malformed
+  }
+}
+
+// The words before any comment. What's between double quotes is one word.
+fn split_words(line: Str) -> List<Text> {
+  var words = List<Text>(), rest = unicode.trim(line)
+  while not rest.is_empty() {
+    (word, after) = if rest.strip_prefix("\"") is some(quoted) {
+      (inside, some(beyond)) = quoted.cut('"') else fail Problem.unclosed_quote
+      (inside, beyond)
+    } else {
+      unicode.split_prefix_where(rest, c => not c.is_space())
+    }
+
+    if rest.starts_with("#") {
+      // In "#3: a cuts b" or "a cuts bed #3", it's more likely to be part of the observation.
+      if word.bytes.any(byte => byte != '#') { fail Problem.joined_hash }
+      break
+    }
+
+    name = tidy_name(word)
+    if name.is_empty() { fail Problem.blank_name }
+    words.push(name)
+    rest = unicode.trim(after)
+  }
+
+  words
+}

@@ -1,0 +1,98 @@
+const sample = """
+  # Road cut, north side
+  S1: shale overlies sandstone
+
+    C1:\t"basalt  dike" cuts shale  # 30 cm wide, "chilled margin
+  I1: sandstone encloses "#3"
+  withdraw S1
+  """
+
+test "reads observations and withdrawals, and passes over comments and blank lines" {
+  book = parse(sample)
+  expect book.observations == [
+    Observation("S1", "shale", :overlies, "sandstone"),
+    Observation("C1", "basalt dike", :cuts, "shale"),
+    Observation("I1", "sandstone", :encloses, "#3"),
+  ]
+
+  expect book.withdrawn.keys() == ["S1"]
+  expect parse("").observations.is_empty()
+}
+
+test "a file from Windows reads the same" {
+  expect parse("\u{feff}" + sample.replace("\n", "\r\n")) == parse(sample)
+}
+
+test "a withdrawal can come before its observation" {
+  expect parse("withdraw A\nA: x cuts y").standing().is_empty()
+}
+
+test "an accent can be typed either way, but case matters" {
+  seen = parse("A: gre\u{300}s cuts Gr\u{e8}s").observations[0]
+  expect seen.subject == "gr\u{e8}s" and seen.object == "Gr\u{e8}s"
+}
+
+fn expect_refusal(line: Str, problem: Problem) {
+  expect parse("A: x cuts y\n{line}\nZ: y cuts z") fails bad
+    and bad == BadLine { number: 2, problem }
+}
+
+test "a line that could be misread is refused, with its number" {
+  expect_refusal("shale overlies chalk", :malformed)
+  expect_refusal("B shale overlies chalk", :malformed)
+  expect_refusal(": shale overlies chalk", :malformed)
+  expect_refusal("B: shale probably overlies chalk", :malformed)
+  expect_refusal("B: dike cuts shale and chalk", :malformed)
+  expect_refusal("withdraw", :malformed)
+  expect_refusal("withdraw A Z", :malformed)
+  expect_refusal("B: shale underlies chalk", :unknown_relation("underlies"))
+  expect_refusal("B: shale overlies \"upper chalk", :unclosed_quote)
+  expect_refusal("B: shale overlies \" \"", :blank_name)
+  expect_refusal("#3: shale overlies chalk", :joined_hash)
+  expect_refusal("B: shale overlies bed #3", :joined_hash)
+  expect_refusal("# a note\rB: shale overlies chalk", :control_character)
+  expect_refusal("B: shale overlies \u{1b}[2J", :control_character)
+  expect_refusal("A: x cuts y", :label_in_use(LabelInUse { label: "A" }))
+  expect_refusal("withdraw B", :unknown_label(UnknownLabel { label: "B" }))
+}
+
+// Names that could be mistaken for a part of the format.
+table Name | written: Str | meant: Str {
+  plain    | "shale"      | "shale"
+  spaced   | "\"a  b\""   | "a b"
+  verb     | "cuts"       | "cuts"
+  keyword  | "withdraw"   | "withdraw"
+  colon    | "7:"         | "7:"
+  hash     | "\"# 1\""    | "# 1"
+  inches   | "6\"-bed"    | "6\"-bed"
+}
+
+test "every observation that's written is read, and only those withdrawn stop counting" (
+  rows: List<(Name, Relation, Name, Bool)>,
+) {
+  var text = "", standing = List<Observation>()
+  for at, (subject, relation, object, is_withdrawn) in rows {
+    text.add("L{at}: {subject.written} {relation.name} {object.written}\n")
+    if is_withdrawn {
+      text.add("withdraw L{at}\n")
+    } else {
+      standing.push(Observation("L{at}", subject.meant, relation, object.meant))
+    }
+  }
+
+  book = parse(text)
+  expect book.observations.size == rows.size and book.standing() == standing
+}
+
+test "a damaged file is refused, or else no line of it is skipped" (position: u16, damage: Text) {
+  at = Int(position) % sample.size
+  text = sample[..at] + damage + sample[at + 1..]
+  book = parse(text) catch bad {
+    expect 1 <= bad.number <= text.lines().size
+    return
+  }
+
+  first_words = text.lines().filter_map(line => unicode.words(line).first())
+  expect book.observations.size
+    == first_words.count(word => not word.starts_with("#") and word != "withdraw")
+}
