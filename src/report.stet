@@ -1,0 +1,33 @@
+// The words in which the command gives its results.
+import ./age_order { Conflict }
+import ./notebook { Notebook }
+import ./observation { Observation }
+
+// Heads each report, so that nobody forgets what it leaves out.
+pub fn withdrawals(book: Notebook) -> Text {
+  if book.withdrawn.is_empty() { "" } else { "Withdrawn: {book.withdrawn.keys().join(", ")}\n" }
+}
+
+pub fn no_conflict(observation_count: Int) -> Text {
+  "No conflict in {observation_count.with_noun("observation", "observations")}.\n"
+}
+
+pub fn conflict(found: Conflict) -> Text {
+  count = found.observations.size
+  heading = if count == 1 {
+    "Conflict: this observation can't be true."
+  } else {
+    "Conflict: these {count} observations can't all be true."
+  }
+
+  "{heading}\n{citations(found.observations)}"
+}
+
+fn citations(cited: [Observation]) -> Text {
+  var lines = ""
+  for seen in cited {
+    lines.add("  {seen} ({seen.relation.principle}: {seen.older()} is older)\n")
+  }
+
+  lines
+}
