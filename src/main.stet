@@ -14,6 +14,7 @@ data Options {
 
 type Command =
   | check(file: cli.File)  // report a smallest conflict, if there is one
+  | compare(file: cli.File, first: Text, second: Text)  // say which feature is older, and why
 
 Options is cli.Cli { withdraw as "-w --withdraw LABEL", command as "COMMAND" }
 
@@ -25,13 +26,26 @@ table Status  | exit_code: u8 {
 }
 
 fn run(options: Options) -> (Status, Text) {
-  :check(file) = options.command
+  file = match options.command {
+    :check(named) | :compare(named, _, _) => named
+  }
+
   var book = field_file.parse(io.read_text(file.path()))
   for label in options.withdraw { book.withdraw(field_file.tidy_name(label)) }
 
   heading = report.withdrawals(book)
   order = AgeOrder(book) catch conflict { return (:conflict, heading + report.conflict(conflict)) }
-  (:answered, heading + report.no_conflict(order.observations.size))
+  findings = match options.command {
+    :check(_) => report.no_conflict(order.observations.size)
+    :compare(_, first, second) =>
+      compare(order, field_file.tidy_name(first), field_file.tidy_name(second))
+  }
+
+  (:answered, heading + findings)
+}
+
+fn compare(order: AgeOrder, first: Str, second: Str) -> Text {
+  report.answer(first, second, order.compare(first, second))
 }
 
 fn report_error(status: Status, message: Str) -> u8 {

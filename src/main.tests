@@ -85,3 +85,42 @@ test "bad input gets a message and no result" with scenarios {
     expect run_command("").exit_code == 2
   })
 }
+
+const granite_to_dike = """
+    I1: conglomerate encloses granite (inclusion: granite is older)
+    S1: shale overlies conglomerate (superposition: conglomerate is older)
+    C1: basalt dike cuts shale (crosscutting: shale is older)
+
+  """
+
+test "compare cites its proof, whichever feature is named first" with scenarios {
+  with_tool(() => {
+    expect run_command("compare outcrop granite 'basalt dike'")
+      == CommandResult { stdout: "granite is older than basalt dike.\n" + granite_to_dike }
+    expect run_command("compare outcrop ' basalt  dike' granite")
+      == CommandResult { stdout: "basalt dike is younger than granite.\n" + granite_to_dike }
+  })
+}
+
+test "compare doesn't guess" with scenarios {
+  with_tool(() => {
+    expect run_command("compare outcrop vein shale").stdout
+      == "Undetermined: the observations don't put vein and shale in order.\n"
+    expect run_command("compare outcrop granite shale -w S1") == CommandResult {
+      stdout: "Withdrawn: S1\nUndetermined: the observations don't put granite and shale in order.\n",
+    }
+
+    expect run_command("compare outcrop vein vein")
+      == CommandResult { stdout: "vein is neither older nor younger than itself.\n" }
+    expect run_command("compare outcrop vein slate")
+      == refusal("no observation names the feature \"slate\"")
+  })
+}
+
+test "compare gives no ages while there's a conflict, even elsewhere" with scenarios {
+  with_tool(() => {
+    write_file("more", muddle + "S2: till overlies gravel")
+    expect run_command("compare more gravel till")
+      == CommandResult { exit_code: 1, stdout: small_conflict }
+  })
+}

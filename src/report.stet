@@ -1,5 +1,5 @@
 // The words in which the command gives its results.
-import ./age_order { Conflict }
+import ./age_order { Answer, Conflict }
 import ./notebook { Notebook }
 import ./observation { Observation }
 
@@ -21,6 +21,15 @@ pub fn conflict(found: Conflict) -> Text {
   }
 
   "{heading}\n{citations(found.observations)}"
+}
+
+pub fn answer(first: Str, second: Str, found: Answer) -> Text {
+  match found {
+    :older(cited) => "{first} is older than {second}.\n{citations(cited)}"
+    :younger(cited) => "{first} is younger than {second}.\n{citations(cited)}"
+    :undetermined => "Undetermined: the observations don't put {first} and {second} in order.\n"
+    :same_feature => "{first} is neither older nor younger than itself.\n"
+  }
 }
 
 fn citations(cited: [Observation]) -> Text {
