@@ -13,3 +13,16 @@
 5. Every observation counts until I withdraw it. Withdrawing one removes only that one, and any
    conflict that remains is then reported.
 6. A label means one observation.
+
+## Other rules that a user would notice
+- A file and a question always give the same answer. Which of several equally small conflicts or
+  equally short proofs is shown depends on the order of the observations.
+- A proof is listed from the older feature to the younger, and a conflict in order around its loop.
+- A feature related to itself, as in `A: dike cuts dike`, is accepted, and is a conflict of one.
+- A feature compared with itself is neither older nor younger, which isn't "undetermined".
+- A feature whose observations are all withdrawn is still known, and is undetermined.
+- A withdrawn label stays in use. Withdrawing it again does nothing, and an unknown one is an error.
+- In a field file and on the command line, names and labels that differ only in spacing or in how an
+  accent was typed are the same. The library's own calls compare them exactly.
+- A field file is refused if it has a control character other than a tab or a line ending, a mark
+  that changes the direction of text, or an unquoted word such as `#3`.

@@ -1,0 +1,39 @@
+#!/bin/sh
+# Runs the built program, $PROGRAM, on large files and on real streams. It starts in an empty folder.
+set -e
+
+# Takes an exit code, the first line of output, the number of lines, and then the arguments.
+expect() {
+  wanted="$1|$2|$3"
+  shift 3
+  code=0
+  "$PROGRAM" "$@" > out 2>&1 || code=$?
+  got="$code|$(head -n 1 out)|$(wc -l < out | tr -d ' ')"
+  [ "$got" = "$wanted" ] || { echo "$*: expected $wanted, but got $got"; exit 1; }
+}
+
+# A column of 200,000 contacts, written out of order. A recursive search would run out of stack on
+# it, and a full search from every feature would take hours.
+awk 'BEGIN {
+  for (i = 0; i < 200000; i++) { n = i * 7919 % 200000; print "S" n ": bed" n + 1 " overlies bed" n }
+}' > column
+expect 0 'No conflict in 200,000 observations.' 1 check column
+expect 0 'bed200000 is younger than bed0.' 200001 compare column bed200000 bed0
+
+# Two mistakes, of which the second makes the smaller conflict.
+cat column - > mistaken <<'END'
+X1: bed0 cuts bed200000
+X2: bed500 encloses bed503
+END
+expect 1 "Conflict: these 4 observations can't all be true." 5 check mistaken
+expect 1 'Withdrawn: X2' 200003 check mistaken -w X2
+expect 0 'Withdrawn: X2, S9' 199993 compare mistaken bed10 bed0 -w X2 -w S9
+
+printf 'S1: gr\350s overlies shale\n' > latin1
+expect 2 "strata: \"latin1\": it isn't UTF-8 text" 1 check latin1
+
+if [ -w /dev/full ]; then
+  code=0
+  "$PROGRAM" check column > /dev/full 2> err || code=$?
+  [ "$code" = 3 ] || { echo "lost output: expected exit code 3, but got $code"; exit 1; }
+fi
