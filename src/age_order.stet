@@ -209,7 +209,6 @@ fn number_features(observations: [Observation]) -> Map<Text, Size> {
 
   var numbers = Map<Text, Size>()
   for at, seen in observations {
-    invariant is_numbering(numbers)
     invariant every name: Text { numbers.has(name) == is_named_in(name, observations[..at]) }
 
     _ = numbers.get_or_insert(seen.older(), numbers.size)

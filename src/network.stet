@@ -38,11 +38,7 @@ pub fn Network.new(feature_count: Size, take links: List<Link>) -> Network {
   claim result.feature_count == feature_count and result.links == old links
 
   var leaving = List.filled(feature_count, List<Size>())
-  for number, link in links {
-    invariant leaving.size == feature_count and lists_links(leaving, links[..number])
-
-    leaving[link.older].push(number)
-  }
+  for number, link in links { leaving[link.older].push(number) }
 
   ranks = rank_features(feature_count, links)
   Network { feature_count, links, leaving, ranks }
@@ -75,7 +71,7 @@ pub fn Network.shortest_loop(self) -> List<Size>? {
 
   var shortest: List<Size>? = none
   for feature, max_rank in @ranks {
-    invariant if shortest is some(chain) { is_loop(@links, chain) }
+    // No loop that peaks at an earlier feature is shorter than the best so far.
     invariant every other: List<Size> {
       if starts_at_peak(@links, @ranks, other) and @links[other[0]].older < feature {
         shortest is some(chain) and chain.size <= other.size
@@ -158,9 +154,7 @@ fn Network.link_between(self, features: [Size], to: Size) -> Size? {
     every link in @links { not (features.has(link.older) and link.younger == to) }
   }
 
-  for at, feature in features {
-    invariant every link in @links { not (features[..at].has(link.older) and link.younger == to) }
-
+  for feature in features {
     for number in @leaving[feature] {
       if @links[number].younger == to { return number }
     }
@@ -186,7 +180,6 @@ fn Network.spread(
 
   var next = List<Size>()
   for at, feature in frontier {
-    invariant has_grown(@links, old arrivals, arrivals, frontier, next, depth)
     invariant every link in @links {
       if frontier[..at].has(link.older) {
         arrivals.has(link.younger) or @ranks[link.younger] > max_rank
@@ -195,11 +188,6 @@ fn Network.spread(
 
     for done, number in @leaving[feature] {
       invariant has_grown(@links, old arrivals, arrivals, frontier, next, depth)
-      invariant every link in @links {
-        if frontier[..at].has(link.older) {
-          arrivals.has(link.younger) or @ranks[link.younger] > max_rank
-        }
-      }
 
       invariant every i in 0..done {
         reached = @links[@leaving[feature][i]].younger
@@ -226,7 +214,6 @@ fn Network.trace_back(self, arrivals: Map<Size, Arrival>, from: Size, last: Size
   depth = arrivals[@links[last].older].depth
   var chain = List.filled(depth + 1, last)
   for at in reverse 0..depth {
-    invariant chain.size == depth + 1 and chain[depth] == last
     invariant every number in chain { number < @links.size }
     invariant arrivals.get(@links[chain[at]].older) is some(arrival) and arrival.depth == at
     invariant every i in at + 1..chain.size {

@@ -29,7 +29,6 @@ proof fn history_fits(observations: [Observation]) {
     rest = observations.without(at)
     history_fits(rest)
     prove is_drawn_from(rest, observations)
-    prove every seen in observations { seen == observations[at] or rest.has(seen) }
   } else if observations.size > 0 {
     walk_closes(observations, observations[..1], observations[1..])
   }
@@ -46,7 +45,6 @@ proof fn walk_closes(observations: [Observation], chain: [Observation], unused: 
   claim has_loop(observations, observations.size)
 
   last = chain[chain.size - 1]
-  prove is_followed(last, observations)
   if observations.first_where(next => next.older() == last.younger()) is some(next) {
     if chain.find(next) is some(at) {
       prove is_drawn_from(chain[at..], observations) and is_loop(chain[at..])

@@ -168,5 +168,4 @@ proof fn can_start_at_peak(links: [Link], ranks: [Size], chain: List<Size>) {
   at = peak(links, ranks, chain)
   turned = chain[at..] + chain[..at]
   prove is_loop(links, turned)
-  prove starts_at_peak(links, ranks, turned)
 }
