@@ -86,15 +86,15 @@ These hold for every call of the library that returns. An observation *stands* u
   conflict, which is made of standing observations and can't be true, and every smaller set can be.
 - "Older" and "younger" cite a shortest chain of standing observations between the two features. No
   ages that fit those observations put the two in another order.
-- Two different features are "undetermined" only if no chain leads from either one to the other. A
-  question is refused exactly when no observation names one of its features.
+- Two features are "undetermined" exactly when the standing observations allow both orders: some
+  ages that fit them all make the first older, and others make the second older. A question is
+  refused exactly when no observation names one of its features.
 - An observation is refused exactly when its label is in use. Once added, it's never erased or
   changed, and stands until `withdraw` is called with its label.
 
 ## What's only tested
 
 - That each relation points the right way, since the proofs take that as their definition.
-- That either order is really possible for an undetermined pair. This, the proofs cited and the
-  conflicts are compared with a model that tries every timeline, for up to five features.
+  Answers and conflicts are also compared with a model that tries every timeline of five features.
 - Reading the field file, the command's options, wording and exit codes, and speed.
 - That calls finish and don't panic. Indexes and sums are checked at run time where they aren't proved.

@@ -1,7 +1,7 @@
 // The order of age that a notebook's observations give, or the conflict that rules one out.
 part proofs/age_order
 
-import ./evidence { History, can_all_be_true, is_chain, is_drawn_from, is_loop }
+import ./evidence { History, allows_order, can_all_be_true, is_chain, is_drawn_from, is_loop }
 import ./network { Link, Network }
 import ./notebook { Notebook }
 import ./observation { Observation }
@@ -15,6 +15,7 @@ pub type AgeOrder {
 }
   claim is_numbering(@numbers) and @links.feature_count == @numbers.size
   claim mirrors(@observations, @numbers, @links.links)
+  claim can_all_be_true(@observations)
 
 // Observations that can't all be true. Each one's younger feature is the next one's older feature,
 // and the last leads back to the first.
@@ -141,11 +142,19 @@ pub fn AgeOrder.compare(self, first: Str, second: Str) -> Answer {
     }
   }
 
+  // It's undetermined exactly when the observations allow both orders.
+  claim if succeeds {
+    (result is :undetermined)
+      == (allows_order(@observations, first, second) and allows_order(@observations, second, first))
+  }
+
   if not @has_feature(first) { fail UnknownFeature { name: first } }
   if not @has_feature(second) { fail UnknownFeature { name: second } }
   if first == second { return :same_feature }
   if @chain_between(first, second) is some(cited) { return :older(cited) }
   if @chain_between(second, first) is some(cited) { return :younger(cited) }
+  proof evidence.only_chains_rule_out(@observations, first, second)
+  proof evidence.only_chains_rule_out(@observations, second, first)
   :undetermined
 }
 
@@ -177,6 +186,8 @@ fn AgeOrder.chain_between(self, older: Str, younger: Str) -> List<Observation>? 
   claim every history: History {
     if result is some(cited) and history.fits(cited) { history.age(older) > history.age(younger) }
   }
+
+  claim if result is not none { not allows_order(@observations, younger, older) }
 
   found = @links.shortest_chain(@numbers[older], @numbers[younger])
   prove every other: List<Observation> {

@@ -1,3 +1,4 @@
+import random
 import ./observation { Relation }
 
 // Each entry is a label, a subject, a relation and an object.
@@ -98,4 +99,33 @@ test "a misspelled feature is refused, and isn't called undetermined" {
   expect order.compare("dyke", "shale") fails UnknownFeature { name: "dyke" }
   expect order.compare("shale", "Dike") fails UnknownFeature { name: "Dike" }
   expect order.compare("dyke", "dyke") fails UnknownFeature { name: "dyke" }
+}
+
+fn conflicts_with_guess(book: Notebook, older: Str, younger: Str) -> Bool {
+  var guessed = copy book
+  guessed.add(Observation("guess", younger, :cuts, older))
+  conflict_in(guessed) is not none
+}
+
+test "among 30 beds, a pair is undetermined when neither guess brings a conflict" (seed: u32) {
+  var rng = random.new(seed), book = Notebook()
+  for bed in 1..30 {
+    for side in ["N", "S"] {
+      book.add(Observation("{side}{bed}", "{bed}", :overlies, "{rng.below(bed)}"))
+    }
+  }
+
+  order = AgeOrder(book)
+  for _ in 0..5 {
+    (first, second) = ("{rng.below(30)}", "{rng.below(30)}")
+    ruled_out = match order.compare(first, second) {
+      :undetermined => (false, false)
+      :older(_) => (false, true)
+      :younger(_) => (true, false)
+      :same_feature => (true, true)
+    }
+
+    expect ruled_out
+      == (conflicts_with_guess(book, first, second), conflicts_with_guess(book, second, first))
+  }
 }

@@ -16,6 +16,12 @@ pub spec fn is_chain(chain: [Observation], older: Str, younger: Str) -> Bool {
     and every i in 1..chain.size { chain[i - 1].younger() == chain[i].older() }
 }
 
+pub spec fn has_chain(observations: [Observation], older: Str, younger: Str) -> Bool {
+  any chain: List<Observation> {
+    is_drawn_from(chain, observations) and is_chain(chain, older, younger)
+  }
+}
+
 // A chain that makes a feature older than itself.
 pub spec fn is_loop(chain: [Observation]) -> Bool {
   chain.size > 0 and is_chain(chain, chain[0].older(), chain[0].older())
@@ -38,6 +44,13 @@ pub spec fn History.fits(self, observations: [Observation]) -> Bool {
 
 pub spec fn can_all_be_true(observations: [Observation]) -> Bool {
   any history: History { history.fits(observations) }
+}
+
+// The observations can all be true, with `older` older than `younger`.
+pub spec fn allows_order(observations: [Observation], older: Str, younger: Str) -> Bool {
+  any history: History {
+    history.fits(observations) and history.age(older) > history.age(younger)
+  }
 }
 
 // A chain puts its ends in order in every history that fits it.
@@ -73,4 +86,28 @@ pub proof fn only_loops_are_impossible(observations: [Observation]) {
   claim can_all_be_true(observations) or has_loop(observations, observations.size)
 
   history_fits(observations)
+}
+
+// Observations that can all be true allow any order of two features that no chain rules out.
+pub proof fn only_chains_rule_out(observations: [Observation], older: Str, younger: Str) {
+  require observations.size < Size.max_items()
+  require can_all_be_true(observations) and older != younger
+  claim allows_order(observations, older, younger) or has_chain(observations, younger, older)
+
+  // Suppose that someone saw that order too. Either it fits, or it closes a loop.
+  guess = Observation { label: "", subject: younger, relation: :cuts, object: older }
+  only_loops_are_impossible(observations + [guess])
+  prove every history: History {
+    if history.fits(observations + [guess]) {
+      history.fits(observations) and history.age(older) > history.age(younger)
+    }
+  }
+
+  prove every chain: List<Observation> {
+    if is_drawn_from(chain, observations + [guess]) and is_loop(chain) {
+      has_chain(observations, younger, older)
+    }
+  } by {
+    loop_opens_at(observations, guess, chain)
+  }
 }

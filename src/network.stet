@@ -18,6 +18,8 @@ pub type Network {
     link.older < @feature_count and link.younger < @feature_count
   }
   claim lists_links(@leaving, @links)
+  // A proof can always suppose one more link.
+  claim @links.size < Size.max_items()
 
 pub spec fn is_chain(links: [Link], chain: [Size], from: Int, to: Int) -> Bool {
   chain.size > 0
@@ -47,7 +49,7 @@ pub fn Network.new(feature_count: Size, take links: List<Link>) -> Network {
 // Ranks the features in depth-first postorder, so that a link only leads to a lower rank if it's
 // part of a loop. Any ranks would give right answers, but these make `shortest_loop` fast.
 fn rank_features(feature_count: Size, links: [Link]) -> List<Size> {
-  claim result.size == feature_count
+  claim result.size == feature_count and links.size < Size.max_items()
 
   edges = links.map(link => (Int(link.younger), Int(link.older)))
   to_older = graph.Graph.from_edges(feature_count, edges) else panic("over 2^30 features or links")

@@ -1,4 +1,4 @@
-// Why only a loop can make observations impossible.
+// Why only a loop can make observations impossible, and only a chain can rule out an order.
 part of evidence
 
 // Another observation carries on from this one's younger feature.
@@ -50,6 +50,28 @@ proof fn walk_closes(observations: [Observation], chain: [Observation], unused: 
       prove is_drawn_from(chain[at..], observations) and is_loop(chain[at..])
     } else if unused.find(next) is some(at) {
       walk_closes(observations, chain + [next], unused.without(at))
+    }
+  }
+}
+
+// A loop has to pass through the guess, and what follows the guess is a chain against it.
+proof fn loop_opens_at(observations: [Observation], guess: Observation, chain: [Observation]) {
+  require can_all_be_true(observations) and guess.older() != guess.younger()
+  require is_drawn_from(chain, observations + [guess]) and is_loop(chain)
+  require chain.size <= Size.max_items()
+  claim has_chain(observations, guess.younger(), guess.older())
+
+  if chain.find(guess) is some(at) {
+    rest = chain[at + 1..] + chain[..at]
+    prove is_chain(rest, guess.younger(), guess.older())
+    prove is_drawn_from(rest, observations + [guess])
+    opened = rest[..rest.find(guess) else rest.size]
+    prove is_drawn_from(opened, observations)
+    prove is_chain(opened, guess.younger(), guess.older())
+  } else {
+    loop_is_impossible(chain)
+    prove every history: History {
+      if history.fits(observations) { history.fits(chain) }
     }
   }
 }
