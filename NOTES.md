@@ -22,7 +22,8 @@
 - A feature compared with itself is neither older nor younger, which isn't "undetermined".
 - A feature whose observations are all withdrawn is still known, and is undetermined.
 - A withdrawn label stays in use. Withdrawing it again does nothing, and an unknown one is an error.
-- In a field file and on the command line, names and labels that differ only in spacing or in how an
-  accent was typed are the same. The library's own calls compare them exactly.
+- In a field file and on the command line, names and labels that differ only in spacing, in how an
+  accent was typed or in invisible characters are the same. Invisible ones, such as a zero-width
+  space, a joiner or a byte order mark, are dropped. The library's own calls compare names exactly.
 - A field file is refused if it has a control character other than a tab or a line ending, a mark
   that changes the direction of text, or an unquoted word such as `#3`.

@@ -6,9 +6,9 @@
 //     withdraw S1  # The beds are overturned.
 //
 // A line that can't be read is refused and never skipped, since it may hold an observation.
-import unicode
 import ./notebook { LabelInUse, Notebook, UnknownLabel }
 import ./observation { Observation, Relation }
+import ./spelling
 
 pub type Problem =
   | malformed
@@ -69,19 +69,15 @@ pub fn parse(text: Str) -> Notebook {
   book
 }
 
-// The spelling that `parse` gives a name or a label. Names that differ only in their spacing, or in
-// how an accent was typed, look the same, and would hide a conflict if they were two features.
-pub fn tidy_name(name: Str) -> Text { unicode.nfc(unicode.words(name).join(" ")) }
-
 fn parse_line(line: Str) -> Line {
   // This covers comments too, where a lone CR could hide the observation that follows it.
   if line.chars.any(c => c != '\t' and c.is_unsafe_to_print()) { fail Problem.control_character }
 
-  match split_words(line) {
+  match split_words(spelling.tidy(line)) {
     [] => :blank
     ["withdraw", label] => :withdrawal(label)
     [heading, subject, verb, object] => {
-      label = tidy_name(heading.strip_suffix(":") else fail Problem.malformed)
+      label = (heading.strip_suffix(":") else fail Problem.malformed).trim()
       if label.is_empty() { fail Problem.malformed }
       relation = Relation.from_name(verb) else fail Problem.unknown_relation(verb)
       :observation(Observation { label, subject, relation, object })
@@ -92,13 +88,14 @@ fn parse_line(line: Str) -> Line {
 
 // The words before any comment. What's between double quotes is one word.
 fn split_words(line: Str) -> List<Text> {
-  var words = List<Text>(), rest = unicode.trim(line)
+  var words = List<Text>(), rest = line.trim()
   while not rest.is_empty() {
     (word, after) = if rest.strip_prefix("\"") is some(quoted) {
       (inside, some(beyond)) = quoted.cut('"') else fail Problem.unclosed_quote
       (inside, beyond)
     } else {
-      unicode.split_prefix_where(rest, c => not c.is_space())
+      end = rest.find_or_end(' ')
+      (rest[..end], rest[end..])
     }
 
     if rest.starts_with("#") {
@@ -107,10 +104,10 @@ fn split_words(line: Str) -> List<Text> {
       break
     }
 
-    name = tidy_name(word)
+    name = word.trim()
     if name.is_empty() { fail Problem.blank_name }
     words.push(name)
-    rest = unicode.trim(after)
+    rest = after.trim()
   }
 
   words

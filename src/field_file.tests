@@ -1,3 +1,5 @@
+import unicode
+
 const sample = """
   # Road cut, north side
   S1: shale overlies sandstone
@@ -21,6 +23,13 @@ test "reads observations and withdrawals, and passes over comments and blank lin
 
 test "a file from Windows reads the same" {
   expect parse("\u{feff}" + sample.replace("\n", "\r\n")) == parse(sample)
+}
+
+test "an invisible character changes nothing, wherever it is" {
+  mark = each("\u{200b}", "\u{200d}", "\u{2060}", "\u{feff}", "\u{ad}", "\u{fe0f}", "\u{e0041}")
+  for at in 0..=sample.size {
+    expect parse(sample[..at] + mark + sample[at..]) == parse(sample)
+  }
 }
 
 test "a withdrawal can come before its observation" {
@@ -92,7 +101,8 @@ test "a damaged file is refused, or else no line of it is skipped" (position: u1
     return
   }
 
-  first_words = text.lines().filter_map(line => unicode.words(line).first())
+  lines = text.lines().map(line => spelling.tidy(line))
+  first_words = lines.filter_map(line => unicode.words(line).first())
   expect book.observations.size
     == first_words.count(word => not word.starts_with("#") and word != "withdraw")
 }

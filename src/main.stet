@@ -5,6 +5,7 @@ import system
 import ./age_order { AgeOrder }
 import ./field_file
 import ./report
+import ./spelling
 
 // Works out the relative ages of rocks from the observations in a field file.
 data Options {
@@ -31,14 +32,13 @@ fn run(options: Options) -> (Status, Text) {
   }
 
   var book = field_file.parse(io.read_text(file.path()))
-  for label in options.withdraw { book.withdraw(field_file.tidy_name(label)) }
+  for label in options.withdraw { book.withdraw(spelling.tidy(label)) }
 
   heading = report.withdrawals(book)
   order = AgeOrder(book) catch conflict { return (:conflict, heading + report.conflict(conflict)) }
   findings = match options.command {
     :check(_) => report.no_conflict(order.observations.size)
-    :compare(_, first, second) =>
-      compare(order, field_file.tidy_name(first), field_file.tidy_name(second))
+    :compare(_, first, second) => compare(order, spelling.tidy(first), spelling.tidy(second))
   }
 
   (:answered, heading + findings)

@@ -124,3 +124,29 @@ test "compare gives no ages while there's a conflict, even elsewhere" with scena
       == CommandResult { exit_code: 1, stdout: small_conflict }
   })
 }
+
+const two_cuts = """
+  Conflict: these 2 observations can't all be true.
+    A: a cuts b (crosscutting: b is older)
+    B: b cuts a (crosscutting: a is older)
+
+  """
+
+test "an invisible character doesn't hide a conflict" with scenarios {
+  with_tool(() => {
+    write_file("pasted", "A: a cuts b\u{200b}\nB: b cuts a\n")
+    expect run_command("check pasted") == CommandResult { exit_code: 1, stdout: two_cuts }
+    expect run_command("compare pasted a\u{200b} \u{feff}b -w B\u{2060}").stdout
+      == "Withdrawn: B\na is younger than b.\n  A: a cuts b (crosscutting: b is older)\n"
+  })
+}
+
+test "in files that were joined, a label is the one that the user sees" with scenarios {
+  with_tool(() => {
+    write_file("twice", "\u{feff}A: a cuts b\n\u{feff}A: b cuts a\n")
+    expect run_command("check twice") == refusal("line 2: the label \"A\" is already in use")
+    write_file("joined", "\u{feff}A: a cuts b\n\u{feff}B: b cuts a\n")
+    expect run_command("check joined -w B")
+      == CommandResult { stdout: "Withdrawn: B\nNo conflict in 1 observation.\n" }
+  })
+}

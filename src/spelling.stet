@@ -1,0 +1,34 @@
+// Gives one spelling to text that can be typed in several ways. Two names that look the same would
+// hide a conflict if they were two features.
+import unicode
+
+// Drops what can't be seen, leaves single spaces between words, and joins accents to their letters.
+pub fn tidy(text: Str) -> Text { unicode.nfc(as_seen(text)).trim() }
+
+fn as_seen(text: Str) -> Text {
+  var seen = ""
+  for c in text.chars {
+    match look_of(c) {
+      :visible => seen.push_char(c)
+      :blank => if not seen.ends_with(" ") { seen.push(' ') }
+      :invisible => {}
+    }
+  }
+
+  seen
+}
+
+type Look = visible | blank | invisible
+
+fn look_of(c: Char) -> Look {
+  match c {
+    '!'..='~' => :visible
+    // Unicode doesn't call these spaces: a Braille blank, two Hangul fillers and a null notehead.
+    '\u{2800}' | '\u{3164}' | '\u{ffa0}' | '\u{1d159}' => :blank
+    // An annotation or a picture leaves these behind when it's pasted as text.
+    '\u{fff9}'..='\u{fffc}' => :invisible
+    _ if c.is_space() => :blank
+    _ if unicode.is_default_ignorable(c) => :invisible
+    else => :visible
+  }
+}
