@@ -26,4 +26,5 @@
   accent was typed or in invisible characters are the same. Invisible ones, such as a zero-width
   space, a joiner or a byte order mark, are dropped. The library's own calls compare names exactly.
 - A field file is refused if it has a control character other than a tab or a line ending, a mark
-  that changes the direction of text, or an unquoted word such as `#3`.
+  that changes the direction of text, or an unquoted word with a `#` or a double quote of any style
+  in it, such as `#3`, `b#note`, `b"` or `“b”`. A quote after a digit marks inches, and is allowed.

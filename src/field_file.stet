@@ -14,6 +14,7 @@ pub type Problem =
   | malformed
   | unknown_relation(Text)
   | unclosed_quote
+  | stray_quote
   | blank_name
   | joined_hash
   | control_character
@@ -28,9 +29,10 @@ pub Problem is Shown {
       :unknown_relation(word) =>
         "\"{word}\" isn't one of {Relation.all.map(each => each.name).join(", ")}"
       :unclosed_quote => "a quote isn't closed"
+      :stray_quote => "a quote is out of place: use a pair of straight ones, around the whole name"
       :blank_name => "a name is blank"
-      :joined_hash =>
-        "put a space after a # that starts a comment, or quotes around a name that starts with #"
+      :joined_hash => "put spaces around a # that starts a comment, "
+        + `or quotes around a word that has one, as in "bed #3" or "S#1:"`
       :control_character => "there's a control character"
       :label_in_use(reason) => "{reason}"
       :unknown_label(reason) => "{reason}"
@@ -89,26 +91,28 @@ fn parse_line(line: Str) -> Line {
 // The words before any comment. What's between double quotes is one word.
 fn split_words(line: Str) -> List<Text> {
   var words = List<Text>(), rest = line.trim()
-  while not rest.is_empty() {
-    (word, after) = if rest.strip_prefix("\"") is some(quoted) {
-      (inside, some(beyond)) = quoted.cut('"') else fail Problem.unclosed_quote
-      (inside, beyond)
-    } else {
-      end = rest.find_or_end(' ')
-      (rest[..end], rest[end..])
-    }
-
-    if rest.starts_with("#") {
-      // In "#3: a cuts b" or "a cuts bed #3", it's more likely to be part of the observation.
-      if word.bytes.any(byte => byte != '#') { fail Problem.joined_hash }
-      break
-    }
-
-    name = word.trim()
-    if name.is_empty() { fail Problem.blank_name }
-    words.push(name)
+  while next_word(rest) is some((word, after)) {
+    words.push(word)
     rest = after.trim()
   }
 
   words
+}
+
+// The word that the text starts with, and what follows it. There's none at a comment or at the end.
+fn next_word(text: Str) -> (Str, Str)? {
+  if text.strip_prefix("\"") is some(quoted) {
+    (inside, some(after)) = quoted.cut('"') else fail Problem.unclosed_quote
+    name = inside.trim()
+    if name.is_empty() { fail Problem.blank_name }
+    return (name, after)
+  }
+
+  (word, after) = text.cut(' ')
+  if word.bytes.all(byte => byte == '#') { return none }
+
+  // In "#3: a cuts b" or "a cuts b#3", it's anyone's guess whether a comment has started.
+  if word.has('#') { fail Problem.joined_hash }
+  if spelling.has_stray_quote(word) { fail Problem.stray_quote }
+  (word, after else "")
 }

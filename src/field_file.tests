@@ -65,6 +65,23 @@ test "a line that could be misread is refused, with its number" {
   expect_refusal("withdraw B", :unknown_label(UnknownLabel { label: "B" }))
 }
 
+test "a quote or a comment that's stuck to a word doesn't become part of it" {
+  line = each("_: a cuts c", "B: _ cuts a", "B: a cuts _", "withdraw _")
+  for word in ["b\"", "b\"c", "\u{201c}b\u{201d}", "b\u{201d}", "\u{201e}b", "\u{ab}2\u{bb}"] {
+    expect_refusal(line.replace("_", word), :stray_quote)
+  }
+
+  for word in ["b#note", "b# note", "b#", "\"b\"#note", "b\u{200b}#note"] {
+    expect_refusal(line.replace("_", word), :joined_hash)
+  }
+}
+
+test "inside quotes, a label or a name can have a # or a curly quote" {
+  book = parse("\"S#1:\" \"bed#3\" cuts \"the \u{201c}red\u{201d} bed\"\nwithdraw \"S#1\"")
+  expect book.observations == [Observation("S#1", "bed#3", :cuts, "the \u{201c}red\u{201d} bed")]
+  expect book.standing().is_empty()
+}
+
 // Names that could be mistaken for a part of the format.
 table Name | written: Str | meant: Str {
   plain    | "shale"      | "shale"

@@ -141,6 +141,23 @@ test "an invisible character doesn't hide a conflict" with scenarios {
   })
 }
 
+test "a stray quote or a joined comment doesn't hide a conflict" with scenarios {
+  with_tool(() => {
+    for name in ["b\"", "\u{201c}b\u{201d}"] {
+      write_file("quoted", "A: a cuts {name}\nB: b cuts a\n")
+      expect run_command("check quoted") == refusal(
+        "line 1: a quote is out of place: use a pair of straight ones, around the whole name"
+      )
+    }
+
+    write_file("noted", "A: a cuts b#note\nB: b cuts a\n")
+    expect run_command("check noted") == refusal(
+      "line 1: put spaces around a # that starts a comment, "
+        + `or quotes around a word that has one, as in "bed #3" or "S#1:"`
+    )
+  })
+}
+
 test "in files that were joined, a label is the one that the user sees" with scenarios {
   with_tool(() => {
     write_file("twice", "\u{feff}A: a cuts b\n\u{feff}A: b cuts a\n")

@@ -32,3 +32,19 @@ fn look_of(c: Char) -> Look {
     else => :visible
   }
 }
+
+// Whether there's a double quote of any style, other than one that marks inches, as in 6"-bed.
+pub fn has_stray_quote(word: Str) -> Bool {
+  var follows_digit = false
+  for c in word.chars {
+    if is_double_quote(c) and not follows_digit { return true }
+    follows_digit = c.is_digit()
+  }
+
+  false
+}
+
+// The straight one, guillemets, the four curly ones and the fullwidth one.
+fn is_double_quote(c: Char) -> Bool {
+  c is '"' | '\u{ab}' | '\u{bb}' | '\u{201c}'..='\u{201f}' | '\u{ff02}'
+}
