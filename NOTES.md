@@ -28,3 +28,6 @@
 - A field file is refused if it has a control character other than a tab or a line ending, a mark
   that changes the direction of text, or an unquoted word with a `#` or a double quote of any style
   in it, such as `#3`, `b#note`, `b"` or `“b”`. A quote after a digit marks inches, and is allowed.
+- A field file is also refused if two labels or two features, even withdrawn ones, differ only in a
+  Cyrillic or Greek letter that looks Latin, a ligature, a fullwidth form, the style of a dash or a
+  quote, or quotes around the name. `A` and `A'` are two names, and so are `S1` and `S₁`.

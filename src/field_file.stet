@@ -6,6 +6,7 @@
 //     withdraw S1  # The beds are overturned.
 //
 // A line that can't be read is refused and never skipped, since it may hold an observation.
+import ./look_alikes
 import ./notebook { LabelInUse, Notebook, UnknownLabel }
 import ./observation { Observation, Relation }
 import ./spelling
@@ -18,6 +19,7 @@ pub type Problem =
   | blank_name
   | joined_hash
   | control_character
+  | look_alike(name: Text, earlier: Text, earlier_line: Int)
   | label_in_use(LabelInUse)
   | unknown_label(UnknownLabel)
 
@@ -34,6 +36,8 @@ pub Problem is Shown {
       :joined_hash => "put spaces around a # that starts a comment, "
         + `or quotes around a word that has one, as in "bed #3" or "S#1:"`
       :control_character => "there's a control character"
+      :look_alike(name, earlier, earlier_line) =>
+        "\"{name}\" looks like \"{earlier}\" on line {earlier_line}, but has other characters"
       :label_in_use(reason) => "{reason}"
       :unknown_label(reason) => "{reason}"
     }
@@ -50,18 +54,21 @@ pub BadLine is Shown {
 type Line = blank | observation(Observation) | withdrawal(Text)
 
 pub fn parse(text: Str) -> Notebook {
-  var book = Notebook(), withdrawals = List<(Int, Text)>()
+  var book = Notebook(), line_numbers = List<Int>(), withdrawals = List<(Int, Text)>()
   for at, line in text.lines() {
     number = at + 1
     entry = parse_line(line) catch problem { fail BadLine { number, problem } }
     match take entry {
       :blank => {}
-      :observation(seen) => book.add(seen) catch reason {
-        fail BadLine { number, problem: :label_in_use(reason) }
+      :observation(seen) => {
+        book.add(seen) catch reason { fail BadLine { number, problem: :label_in_use(reason) } }
+        line_numbers.push(number)
       }
       :withdrawal(label) => withdrawals.push((number, label))
     }
   }
+
+  refuse_look_alikes(book.observations, line_numbers)
 
   // These come last, so that a withdrawal can be written above its observation.
   for (number, label) in withdrawals {
@@ -69,6 +76,21 @@ pub fn parse(text: Str) -> Notebook {
   }
 
   book
+}
+
+// A label may look like a feature, since neither can be mistaken for the other.
+fn refuse_look_alikes(observations: [Observation], line_numbers: [Int]) {
+  refuse_pair(observations.map(seen => seen.label[..]), at => line_numbers[at])
+
+  var features = List<Str>()
+  for seen in observations { features.extend([seen.subject[..], seen.object[..]]) }
+  refuse_pair(features, at => line_numbers[at / 2])
+}
+
+fn refuse_pair(names: [Str], line_of: fn(Size) -> Int) {
+  (first, second) = look_alikes.find_pair(names) else return
+  problem = Problem.look_alike(names[second], names[first], line_of(first))
+  fail BadLine { number: line_of(second), problem }
 }
 
 fn parse_line(line: Str) -> Line {

@@ -82,6 +82,14 @@ test "inside quotes, a label or a name can have a # or a curly quote" {
   expect book.standing().is_empty()
 }
 
+test "two labels or two features that only look the same are refused" {
+  expect_refusal("\u{410}: y cuts x", :look_alike("\u{410}", "A", 1))
+  expect_refusal("B: \u{443} cuts x", :look_alike("\u{443}", "y", 1))
+  expect_refusal("B: y cuts 'x'", :look_alike("'x'", "x", 1))
+  expect_refusal("B: bed2\" cuts bed2", :look_alike("bed2", "bed2\"", 2))
+  expect parse("A: \u{410} cuts сланец") succeeds
+}
+
 // Names that could be mistaken for a part of the format.
 table Name | written: Str | meant: Str {
   plain    | "shale"      | "shale"

@@ -158,6 +158,14 @@ test "a stray quote or a joined comment doesn't hide a conflict" with scenarios 
   })
 }
 
+test "a letter from another alphabet doesn't hide a conflict" with scenarios {
+  with_tool(() => {
+    write_file("mixed", "# Quarry\nA: a cuts b\n\nB: b cuts \u{430}\n")
+    expect run_command("check mixed")
+      == refusal("line 4: \"\u{430}\" looks like \"a\" on line 2, but has other characters")
+  })
+}
+
 test "in files that were joined, a label is the one that the user sees" with scenarios {
   with_tool(() => {
     write_file("twice", "\u{feff}A: a cuts b\n\u{feff}A: b cuts a\n")

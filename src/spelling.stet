@@ -45,6 +45,6 @@ pub fn has_stray_quote(word: Str) -> Bool {
 }
 
 // The straight one, guillemets, the four curly ones and the fullwidth one.
-fn is_double_quote(c: Char) -> Bool {
+pub fn is_double_quote(c: Char) -> Bool {
   c is '"' | '\u{ab}' | '\u{bb}' | '\u{201c}'..='\u{201f}' | '\u{ff02}'
 }
