@@ -6,6 +6,7 @@
 //     withdraw S1  # The beds are overturned.
 //
 // A line that can't be read is refused and never skipped, since it may hold an observation.
+import ./field_format { words_of }
 import ./look_alikes
 import ./notebook { LabelInUse, Notebook, UnknownLabel }
 import ./observation { Observation, Relation }
@@ -112,10 +113,18 @@ fn parse_line(line: Str) -> Line {
 
 // The words before any comment. What's between double quotes is one word.
 fn split_words(line: Str) -> List<Text> {
-  var words = List<Text>(), rest = line.trim()
-  while next_word(rest) is some((word, after)) {
+  claim succeeds == (words_of(line) is not none)
+  claim if succeeds { words_of(line) == some(result.map(word => word.bytes)) }
+
+  var words = List<Text>(), rest = line
+  while next_word(rest.trim_start_chars(" ")) is some((word, after)) {
+    invariant match words_of(rest) {
+      some(more) => words_of(line) == some(words.map(each => each.bytes) + more)
+      none => words_of(line) is none
+    }
+
     words.push(word)
-    rest = after.trim()
+    rest = after
   }
 
   words

@@ -34,9 +34,23 @@ fn look_of(c: Char) -> Look {
 }
 
 // Whether there's a double quote of any style, other than one that marks inches, as in 6"-bed.
+pub spec fn holds_stray_quote(word: [u8]) -> Bool { has_stray_from(utf8_chars(word), false) }
+
+spec fn has_stray_from(codes: [Int], follows_digit: Bool) -> Bool {
+  code = codes.first() else return false
+  (is_double_quote(char_of(code)) and not follows_digit)
+    or has_stray_from(codes[1..], '0' <= code <= '9')
+}
+
+spec fn char_of(code: Int) -> Char { Char.of(u32.of(code) else 0xfffd) else '\u{fffd}' }
+
 pub fn has_stray_quote(word: Str) -> Bool {
+  claim result == holds_stray_quote(word)
+
   var follows_digit = false
   for c in word.chars {
+    invariant holds_stray_quote(word) == has_stray_from(utf8_chars(_rest), follows_digit)
+
     if is_double_quote(c) and not follows_digit { return true }
     follows_digit = c.is_digit()
   }
