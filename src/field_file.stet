@@ -6,7 +6,10 @@
 //     withdraw S1  # The beds are overturned.
 //
 // A line that can't be read is refused and never skipped, since it may hold an observation.
-import ./field_format { words_of }
+import ./field_format {
+  is_label_in, is_stated_in, is_well_formed, is_withdrawn_in, says_nothing, states, withdraws,
+  words_of,
+}
 import ./look_alikes
 import ./notebook { LabelInUse, Notebook, UnknownLabel }
 import ./observation { Observation, Relation }
@@ -55,8 +58,51 @@ pub BadLine is Shown {
 type Line = blank | observation(Observation) | withdrawal(Text)
 
 pub fn parse(text: Str) -> Notebook {
+  spec lines = text.lines()
+
+  // Each line's observation arrives unchanged, and no other does.
+  claim if succeeds {
+    every seen: Observation { result.observations.has(seen) == is_stated_in(lines, seen) }
+  }
+
+  // A label is withdrawn exactly when a line withdraws it.
+  claim if succeeds {
+    every label: Text { result.withdrawn.has(label) == is_withdrawn_in(lines, label) }
+  }
+
+  // No line is skipped for being unreadable, and no two lines share a label.
+  claim if succeeds {
+    every line in lines { is_well_formed(line) }
+  }
+
+  claim if succeeds { field_format.has_distinct_labels(lines) }
+
+  // A refusal points at a line that's at fault. Whether two names look alike is only tested.
+  claim if fails bad {
+    1 <= bad.number <= lines.size and is_at_fault(lines, bad.number - 1, bad.problem)
+  }
+
   var book = Notebook(), line_numbers = List<Int>(), withdrawals = List<(Int, Text)>()
   for at, line in text.lines() {
+    invariant every seen: Observation {
+      book.observations.has(seen) == is_stated_in(lines[..at], seen)
+    }
+
+    invariant book.withdrawn.is_empty()
+    invariant every label: Text {
+      if is_withdrawn_in(lines[..at], label) {
+        any each in withdrawals { each.1 == label }
+      }
+    }
+
+    invariant every each in withdrawals {
+      1 <= each.0 <= at and withdraws(lines[each.0 - 1], each.1)
+    }
+
+    invariant every each in line_numbers { 1 <= each <= at }
+    invariant every each in lines[..at] { is_well_formed(each) }
+    invariant field_format.has_distinct_labels(lines[..at])
+
     number = at + 1
     entry = parse_line(line) catch problem { fail BadLine { number, problem } }
     match take entry {
@@ -72,11 +118,29 @@ pub fn parse(text: Str) -> Notebook {
   refuse_look_alikes(book.observations, line_numbers)
 
   // These come last, so that a withdrawal can be written above its observation.
-  for (number, label) in withdrawals {
+  for done, (number, label) in withdrawals {
+    invariant every seen: Observation { book.observations.has(seen) == is_stated_in(lines, seen) }
+    invariant every other: Text {
+      book.withdrawn.has(other) == any each in withdrawals[..done] { each.1 == other }
+    }
+
     book.withdraw(label) catch reason { fail BadLine { number, problem: :unknown_label(reason) } }
   }
 
   book
+}
+
+pub spec fn is_at_fault(lines: [Str], at: Int, problem: Problem) -> Bool {
+  require 0 <= at < lines.size
+
+  match problem {
+    :label_in_use(reason) =>
+      is_label_in(lines[..at], reason.label) and is_label_in([lines[at]], reason.label)
+    :unknown_label(reason) =>
+      withdraws(lines[at], reason.label) and not is_label_in(lines, reason.label)
+    :look_alike(name, earlier, _) => look_alikes.are_alike(name, earlier)
+    else => not is_well_formed(lines[at])
+  }
 }
 
 // A label may look like a feature, since neither can be mistaken for the other.
@@ -95,6 +159,19 @@ fn refuse_pair(names: [Str], line_of: fn(Size) -> Int) {
 }
 
 fn parse_line(line: Str) -> Line {
+  claim succeeds == is_well_formed(line)
+  claim if fails problem {
+    problem is not :label_in_use(_) | :unknown_label(_) | :look_alike(_, _, _)
+  }
+
+  claim if succeeds {
+    match result {
+      :blank => says_nothing(line)
+      :observation(seen) => states(line, seen)
+      :withdrawal(label) => withdraws(line, label)
+    }
+  }
+
   // This covers comments too, where a lone CR could hide the observation that follows it.
   if line.chars.any(c => c != '\t' and c.is_unsafe_to_print()) { fail Problem.control_character }
 

@@ -1,7 +1,63 @@
 // What the lines of a field file say. Only claims use this module.
 part proofs/field_format
 
-import ./spelling
+import ./observation { Observation, Relation }
+import ./spelling { tidied }
+
+pub spec fn is_stated_in(lines: [Str], seen: Observation) -> Bool {
+  any line in lines { states(line, seen) }
+}
+
+pub spec fn is_withdrawn_in(lines: [Str], label: Str) -> Bool {
+  any line in lines { withdraws(line, label) }
+}
+
+pub spec fn is_label_in(lines: [Str], label: Str) -> Bool {
+  any seen: Observation { is_stated_in(lines, seen) and seen.label == label }
+}
+
+pub spec fn has_distinct_labels(lines: [Str]) -> Bool {
+  every at, line in lines {
+    every seen: Observation {
+      if states(line, seen) { not is_label_in(lines[..at], seen.label) }
+    }
+  }
+}
+
+// The line is `LABEL: SUBJECT RELATION OBJECT`, with each part as it is in `seen`.
+pub spec fn states(line: Str, seen: Observation) -> Bool {
+  words_of(tidied(line)) is some([heading, subject, verb, object])
+    and label_in(heading) is some(label)
+    and label == seen.label
+    and subject == seen.subject
+    and verb == seen.relation.name
+    and object == seen.object
+}
+
+// The line is `withdraw LABEL`.
+pub spec fn withdraws(line: Str, label: Str) -> Bool {
+  words_of(tidied(line)) is some([keyword, named]) and keyword == "withdraw" and named == label
+}
+
+// The line is empty, or only a comment.
+pub spec fn says_nothing(line: Str) -> Bool { words_of(tidied(line)) is some([]) }
+
+// The line has one of those three forms, and no control character.
+pub spec fn is_well_formed(line: Str) -> Bool {
+  if any c in line.chars { c != '\t' and c.is_unsafe_to_print() } { return false }
+  match words_of(tidied(line)) {
+    some([]) => true
+    some([keyword, _]) => keyword == "withdraw"
+    some([heading, _, verb, _]) => label_in(heading) is not none
+      and any relation in Relation.all { verb == relation.name }
+    else => false
+  }
+}
+
+spec fn label_in(heading: [u8]) -> [u8]? {
+  label = (try heading.strip_suffix(":")).trim()
+  if label.is_empty() { none } else { some(label) }
+}
 
 // The words of a tidy line, up to any comment, or none if they can't be read.
 pub spec fn words_of(text: [u8]) -> List<List<u8>>? {

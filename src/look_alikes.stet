@@ -5,9 +5,15 @@ import ./spelling
 
 // The positions of two different names that have the same shape, the earlier one first.
 pub fn find_pair(names: [Str]) -> (Size, Size)? {
+  claim if result is some((i, j)) { i < j < names.size and are_alike(names[i], names[j]) }
+
   // Most names are plain, and are their own shape, so only the others are stored.
   var first_with_shape = Map<Text, Size>()
   for at, name in names {
+    invariant every shape, i in first_with_shape {
+      i < at and not is_plain(names[i]) and shape_of(names[i]) == shape
+    }
+
     if is_plain(name) { continue }
     first = first_with_shape.get_or_insert(shape_of(name), at)
     if names[first] != name { return (first, at) }
@@ -22,12 +28,18 @@ pub fn find_pair(names: [Str]) -> (Size, Size)? {
   none
 }
 
+pub fn are_alike(first: Str, second: Str) -> Bool {
+  first != second and shape_of(first) == shape_of(second)
+}
+
 fn is_plain(name: Str) -> Bool {
   name.bytes.all(byte => byte < 128 and byte is not '"' | '\'' | '`')
 }
 
 // Spells a name in ASCII where that looks the same, and leaves off any quotes around it.
 fn shape_of(name: Str) -> Text {
+  if is_plain(name) { return name }
+
   var shape = ""
   for c in unicode.nfd(name).chars {
     if is_variant_form(c) { shape.add(unicode.nfkd("{c}")) } else { shape.push_char(twin_of(c)) }
