@@ -10,7 +10,7 @@ import ./field_format {
   is_label_in, is_stated_in, is_well_formed, is_withdrawn_in, says_nothing, states, withdraws,
   words_of,
 }
-import ./look_alikes
+import ./look_alikes { are_alike }
 import ./notebook { LabelInUse, Notebook, UnknownLabel }
 import ./observation { Observation, Relation }
 import ./spelling
@@ -77,7 +77,10 @@ pub fn parse(text: Str) -> Notebook {
 
   claim if succeeds { field_format.has_distinct_labels(lines) }
 
-  // A refusal points at a line that's at fault. Whether two names look alike is only tested.
+  // No two labels look alike, and no two features do.
+  claim if succeeds { has_no_look_alikes(result.observations) }
+
+  // A refusal points at a line that's at fault.
   claim if fails bad {
     1 <= bad.number <= lines.size and is_at_fault(lines, bad.number - 1, bad.problem)
   }
@@ -99,7 +102,11 @@ pub fn parse(text: Str) -> Notebook {
       1 <= each.0 <= at and withdraws(lines[each.0 - 1], each.1)
     }
 
-    invariant every each in line_numbers { 1 <= each <= at }
+    invariant line_numbers.size == book.observations.size
+    invariant every i, each in line_numbers {
+      1 <= each <= at and states(lines[each - 1], book.observations[i])
+    }
+
     invariant every each in lines[..at] { is_well_formed(each) }
     invariant field_format.has_distinct_labels(lines[..at])
 
@@ -115,7 +122,10 @@ pub fn parse(text: Str) -> Notebook {
     }
   }
 
-  refuse_look_alikes(book.observations, line_numbers)
+  if find_look_alike(book.observations) is some(found) {
+    problem = Problem.look_alike(found.name, found.earlier, line_numbers[found.earlier_at])
+    fail BadLine { number: line_numbers[found.at], problem }
+  }
 
   // These come last, so that a withdrawal can be written above its observation.
   for done, (number, label) in withdrawals {
@@ -138,24 +148,55 @@ pub spec fn is_at_fault(lines: [Str], at: Int, problem: Problem) -> Bool {
       is_label_in(lines[..at], reason.label) and is_label_in([lines[at]], reason.label)
     :unknown_label(reason) =>
       withdraws(lines[at], reason.label) and not is_label_in(lines, reason.label)
-    :look_alike(name, earlier, _) => look_alikes.are_alike(name, earlier)
+    :look_alike(name, earlier, number) => are_alike(name, earlier)
+      and field_format.mentions(lines[at], name)
+      and lines.get(number - 1) is some(line)
+      and field_format.mentions(line, earlier)
     else => not is_well_formed(lines[at])
   }
 }
 
 // A label may look like a feature, since neither can be mistaken for the other.
-fn refuse_look_alikes(observations: [Observation], line_numbers: [Int]) {
-  refuse_pair(observations.map(seen => seen.label[..]), at => line_numbers[at])
-
-  var features = List<Str>()
-  for seen in observations { features.extend([seen.subject[..], seen.object[..]]) }
-  refuse_pair(features, at => line_numbers[at / 2])
+pub spec fn has_no_look_alikes(observations: [Observation]) -> Bool {
+  every a in observations {
+    every b in observations {
+      not (are_alike(a.label, b.label)
+        or are_alike(a.subject, b.subject)
+        or are_alike(a.subject, b.object)
+        or are_alike(a.object, b.object))
+    }
+  }
 }
 
-fn refuse_pair(names: [Str], line_of: fn(Size) -> Int) {
-  (first, second) = look_alikes.find_pair(names) else return
-  problem = Problem.look_alike(names[second], names[first], line_of(first))
-  fail BadLine { number: line_of(second), problem }
+// Two names that look alike, and the positions of the observations that have them.
+type LookAlike { earlier: Text, earlier_at: Size, name: Text, at: Size }
+
+fn find_look_alike(observations: [Observation]) -> LookAlike? {
+  claim if result is some(found) {
+    are_alike(found.name, found.earlier)
+      and observations.get(found.at) is some(seen)
+      and field_format.has_name(seen, found.name)
+      and observations.get(found.earlier_at) is some(other)
+      and field_format.has_name(other, found.earlier)
+  } else {
+    has_no_look_alikes(observations)
+  }
+
+  labels = observations.map(seen => seen.label[..])
+  if look_alikes.find_pair(labels) is some((i, j)) {
+    return LookAlike { earlier: labels[i], earlier_at: i, name: labels[j], at: j }
+  }
+
+  features = List.filled_by(2 * observations.size, i => {
+    if i % 2 == 0 { observations[i / 2].subject[..] } else { observations[i / 2].object[..] }
+  })
+
+  prove every at, seen in observations {
+    features[2 * at] == seen.subject and features[2 * at + 1] == seen.object
+  }
+
+  (i, j) = try look_alikes.find_pair(features)
+  LookAlike { earlier: features[i], earlier_at: i / 2, name: features[j], at: j / 2 }
 }
 
 fn parse_line(line: Str) -> Line {

@@ -34,6 +34,14 @@ pub spec fn states(line: Str, seen: Observation) -> Bool {
     and object == seen.object
 }
 
+pub spec fn mentions(line: Str, name: Str) -> Bool {
+  any seen: Observation { states(line, seen) and has_name(seen, name) }
+}
+
+pub spec fn has_name(seen: Observation, name: Str) -> Bool {
+  seen.label == name or seen.subject == name or seen.object == name
+}
+
 // The line is `withdraw LABEL`.
 pub spec fn withdraws(line: Str, label: Str) -> Bool {
   words_of(tidied(line)) is some([keyword, named]) and keyword == "withdraw" and named == label

@@ -6,6 +6,11 @@ import ./spelling
 // The positions of two different names that have the same shape, the earlier one first.
 pub fn find_pair(names: [Str]) -> (Size, Size)? {
   claim if result is some((i, j)) { i < j < names.size and are_alike(names[i], names[j]) }
+  claim if result is none {
+    every a in names {
+      every b in names { not are_alike(a, b) }
+    }
+  }
 
   // Most names are plain, and are their own shape, so only the others are stored.
   var first_with_shape = Map<Text, Size>()
@@ -14,12 +19,18 @@ pub fn find_pair(names: [Str]) -> (Size, Size)? {
       i < at and not is_plain(names[i]) and shape_of(names[i]) == shape
     }
 
+    invariant every each in names[..at] {
+      is_plain(each) or (first_with_shape.get(shape_of(each)) is some(i) and names[i] == each)
+    }
+
     if is_plain(name) { continue }
     first = first_with_shape.get_or_insert(shape_of(name), at)
     if names[first] != name { return (first, at) }
   }
 
   for at, name in names {
+    invariant every each in names[..at] { not (is_plain(each) and first_with_shape.has(each)) }
+
     if is_plain(name) and first_with_shape.get(name) is some(other) {
       return (min(at, other), max(at, other))
     }
