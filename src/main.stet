@@ -2,10 +2,8 @@
 import cli
 import io
 import system
-import ./age_order { AgeOrder }
-import ./field_file
+import ./inquiry { Inquiry, Outcome, Question }
 import ./report
-import ./spelling
 
 // Works out the relative ages of rocks from the observations in a field file.
 data Options {
@@ -26,26 +24,20 @@ table Status  | exit_code: u8 {
   output_lost | 3
 }
 
-fn run(options: Options) -> (Status, Text) {
-  file = match options.command {
-    :check(named) | :compare(named, _, _) => named
+fn Command.file(self) -> cli.File {
+  match self {
+    :check(file) | :compare(file, _, _) => file
   }
-
-  var book = field_file.parse(io.read_text(file.path()))
-  for label in options.withdraw { book.withdraw(spelling.tidy(label)) }
-
-  heading = report.withdrawals(book)
-  order = AgeOrder(book) catch conflict { return (:conflict, heading + report.conflict(conflict)) }
-  findings = match options.command {
-    :check(_) => report.no_conflict(order.observations.size)
-    :compare(_, first, second) => compare(order, spelling.tidy(first), spelling.tidy(second))
-  }
-
-  (:answered, heading + findings)
 }
 
-fn compare(order: AgeOrder, first: Str, second: Str) -> Text {
-  report.answer(first, second, order.compare(first, second))
+fn run(options: Options) -> Outcome {
+  question: Question = match options.command {
+    :check(_) => :check
+    :compare(_, first, second) => :compare(first, second)
+  }
+
+  text = io.read_text(options.command.file().path())
+  Inquiry { text, withdraw: options.withdraw, question }.outcome()
 }
 
 fn report_error(status: Status, message: Str) -> u8 {
@@ -54,10 +46,12 @@ fn report_error(status: Status, message: Str) -> u8 {
 
 fn main() -> u8 {
   options = cli.read<Options>("strata") catch e { return cli.report(e) }
-  (status, output) = run(options) catch e { return report_error(:bad_input, "{e}") }
+  outcome = run(options) catch e { return report_error(:bad_input, "{e}") }
+  output = report.text(outcome)
   io.with_stdout(add => add(output)) catch e {
     return report_error(:output_lost, "the output is incomplete: {e}")
   }
 
+  status: Status = if outcome.finding is :conflict(_) { :conflict } else { :answered }
   status.exit_code
 }

@@ -1,18 +1,26 @@
 // The words in which the command gives its results.
 import ./age_order { Answer, Conflict }
-import ./notebook { Notebook }
+import ./inquiry { Outcome }
 import ./observation { Observation }
 
-// Heads each report, so that nobody forgets what it leaves out.
-pub fn withdrawals(book: Notebook) -> Text {
-  if book.withdrawn.is_empty() { "" } else { "Withdrawn: {book.withdrawn.keys().join(", ")}\n" }
+pub fn text(outcome: Outcome) -> Text {
+  withdrawals(outcome.withdrawn) + match outcome.finding {
+    :conflict(found) => conflict(found)
+    :no_conflict(observation_count) => no_conflict(observation_count)
+    :answer(first, second, found) => answer(first, second, found)
+  }
 }
 
-pub fn no_conflict(observation_count: Int) -> Text {
+// Heads each report, so that nobody forgets what it leaves out.
+fn withdrawals(labels: [Text]) -> Text {
+  if labels.is_empty() { "" } else { "Withdrawn: {labels.join(", ")}\n" }
+}
+
+fn no_conflict(observation_count: Int) -> Text {
   "No conflict in {observation_count.with_noun("observation", "observations")}.\n"
 }
 
-pub fn conflict(found: Conflict) -> Text {
+fn conflict(found: Conflict) -> Text {
   count = found.observations.size
   heading = if count == 1 {
     "Conflict: this observation can't be true."
@@ -23,7 +31,7 @@ pub fn conflict(found: Conflict) -> Text {
   "{heading}\n{citations(found.observations)}"
 }
 
-pub fn answer(first: Str, second: Str, found: Answer) -> Text {
+fn answer(first: Str, second: Str, found: Answer) -> Text {
   match found {
     :older(cited) => "{first} is older than {second}.\n{citations(cited)}"
     :younger(cited) => "{first} is younger than {second}.\n{citations(cited)}"

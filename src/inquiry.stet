@@ -1,0 +1,147 @@
+// One question about a field file, from what the user wrote to what they're told.
+import ./age_order { AgeOrder, Answer, Conflict, UnknownFeature }
+import ./evidence { History, can_all_be_true, is_chain }
+import ./field_file { BadLine }
+import ./field_format { is_label_in, is_stated_in, is_withdrawn_in }
+import ./notebook { Notebook, UnknownLabel }
+import ./observation { Observation }
+import ./spelling { tidied }
+
+// The file's text, the labels to withdraw besides those that it does, and the question, as typed.
+pub data Inquiry { text: Text, withdraw: List<Text>, question: Question }
+
+pub type Question = check | compare(first: Text, second: Text)
+
+pub data Outcome { withdrawn: List<Text>, finding: Finding }
+
+pub type Finding =
+  | conflict(Conflict)
+  | no_conflict(observation_count: Int)
+  | answer(first: Text, second: Text, Answer)
+
+pub fn Inquiry.outcome(self) -> Outcome fails BadLine | UnknownLabel | UnknownFeature {
+  claim if succeeds { @is_settled_by(result) }
+
+  // Apart from a bad line, it only refuses a label or a feature that the file doesn't have.
+  claim if fails UnknownLabel(unknown) { @has_unknown_label(unknown.label) }
+  claim if fails UnknownFeature(unknown) { @has_unknown_feature(unknown.name) }
+
+  book = @notebook()
+  Outcome { withdrawn: book.withdrawn.keys(), finding: @finding_in(book) }
+}
+
+fn Inquiry.notebook(self) -> Notebook {
+  claim if succeeds { @is_held_in(result) }
+  claim if fails UnknownLabel(unknown) { @has_unknown_label(unknown.label) }
+
+  var book = field_file.parse(@text)
+  for done, typed in @withdraw {
+    invariant every seen: Observation {
+      book.observations.has(seen) == is_stated_in(@text.lines(), seen)
+    }
+
+    invariant every label: Text {
+      book.withdrawn.has(label)
+        == (is_withdrawn_in(@text.lines(), label)
+          or any each in @withdraw[..done] { tidied(each) == label })
+    }
+
+    book.withdraw(spelling.tidy(typed))
+  }
+
+  book
+}
+
+fn Inquiry.finding_in(self, book: Notebook) -> Finding {
+  proved require @is_held_in(book)
+  claim if succeeds { @supports(result) }
+
+  prove every seen: Observation { book.standing().has(seen) == @counts(seen) }
+  prove every history: History { history.fits(book.standing()) == @allows(history) }
+  order = AgeOrder(book) catch conflict { return :conflict(conflict) }
+  match @question {
+    :check => :no_conflict(order.observations.size)
+    :compare(typed_first, typed_second) => {
+      (first, second) = (spelling.tidy(typed_first), spelling.tidy(typed_second))
+      :answer(first, second, order.compare(first, second))
+    }
+  }
+}
+
+spec fn Inquiry.is_held_in(self, book: Notebook) -> Bool {
+  (every seen: Observation {
+    book.observations.has(seen) == is_stated_in(@text.lines(), seen)
+  }) and every label: Text { book.withdrawn.has(label) == @withdraws(label) }
+}
+
+// The outcome lists just the labels that the user withdrew, and its finding is right.
+pub spec fn Inquiry.is_settled_by(self, outcome: Outcome) -> Bool {
+  @supports(outcome.finding)
+    and every label: Text { outcome.withdrawn.has(label) == @withdraws(label) }
+}
+
+spec fn Inquiry.withdraws(self, label: Str) -> Bool {
+  is_withdrawn_in(@text.lines(), label) or any typed in @withdraw { tidied(typed) == label }
+}
+
+// The user wrote this observation, and hasn't withdrawn it.
+spec fn Inquiry.counts(self, seen: Observation) -> Bool {
+  is_stated_in(@text.lines(), seen) and not @withdraws(seen.label)
+}
+
+spec fn Inquiry.counts_all(self, cited: [Observation]) -> Bool {
+  every seen in cited { @counts(seen) }
+}
+
+// These ages fit every observation that counts.
+spec fn Inquiry.allows(self, history: History) -> Bool {
+  every seen: Observation {
+    if @counts(seen) { history.age(seen.older()) > history.age(seen.younger()) }
+  }
+}
+
+spec fn Inquiry.supports(self, finding: Finding) -> Bool {
+  is_possible = any history: History { @allows(history) }
+  match finding {
+    :conflict(found) => @has_smallest_conflict(found.observations)
+    :no_conflict(_) => is_possible and @question is :check
+    :answer(first, second, answer) => is_possible
+      and @question is :compare(typed_first, typed_second)
+      and tidied(typed_first) == first
+      and tidied(typed_second) == second
+      and @supports_answer(first, second, answer)
+  }
+}
+
+spec fn Inquiry.has_smallest_conflict(self, cited: [Observation]) -> Bool {
+  @counts_all(cited) and not can_all_be_true(cited) and every other: List<Observation> {
+    if @counts_all(other) and other.size < cited.size { can_all_be_true(other) }
+  }
+}
+
+spec fn Inquiry.supports_answer(self, first: Str, second: Str, answer: Answer) -> Bool {
+  match answer {
+    :older(cited) => @counts_all(cited) and is_chain(cited, first, second)
+    :younger(cited) => @counts_all(cited) and is_chain(cited, second, first)
+    :undetermined => @allows_order(first, second) and @allows_order(second, first)
+    :same_feature => first == second
+  }
+}
+
+spec fn Inquiry.allows_order(self, older: Str, younger: Str) -> Bool {
+  any history: History {
+    @allows(history) and history.age(older) > history.age(younger)
+  }
+}
+
+spec fn Inquiry.has_unknown_label(self, label: Str) -> Bool {
+  not is_label_in(@text.lines(), label) and any typed in @withdraw { tidied(typed) == label }
+}
+
+spec fn Inquiry.has_unknown_feature(self, name: Str) -> Bool {
+  @question is :compare(first, second)
+    and (tidied(first) == name or tidied(second) == name)
+    and every seen: Observation {
+      if is_stated_in(@text.lines(), seen) { seen.subject != name and seen.object != name }
+    }
+}
