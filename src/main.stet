@@ -30,7 +30,22 @@ fn Command.file(self) -> cli.File {
   }
 }
 
+// The outcome is right for this command line, and for what was read from the file that it names.
+spec fn is_right(outcome: Outcome, options: Options) -> Bool {
+  question: Question = match options.command {
+    :check(_) => :check
+    :compare(_, first, second) => :compare(first, second)
+  }
+
+  any io.read_text(path, _) returned text {
+    path == options.command.file().path()
+      and Inquiry { text, withdraw: options.withdraw, question }.is_settled_by(outcome)
+  }
+}
+
 fn run(options: Options) -> Outcome {
+  claim if succeeds { is_right(result, options) }
+
   question: Question = match options.command {
     :check(_) => :check
     :compare(_, first, second) => :compare(first, second)
@@ -45,6 +60,21 @@ fn report_error(status: Status, message: Str) -> u8 {
 }
 
 fn main() -> u8 {
+  // With exit code 0 or 1, it has printed the report of a right outcome and nothing else, and 1
+  // means a conflict.
+  claim if result <= 1 {
+    any cli.read<Options>(_, _, _, _, _) returned options {
+      any run(_) returned outcome {
+        is_right(outcome, options)
+          and io.printed() == report.text(outcome).bytes
+          and (result == 1) == (outcome.finding is :conflict(_))
+      }
+    }
+  }
+
+  // It never changes a file.
+  claim never uses files except [files.read]
+
   options = cli.read<Options>("strata") catch e { return cli.report(e) }
   outcome = run(options) catch e { return report_error(:bad_input, "{e}") }
   output = report.text(outcome)
