@@ -1,5 +1,6 @@
 // These tests run the real main on a simulated machine.
 import server/scenarios { CommandResult, read_file, run_command, write_file }
+import ./observation { Relation }
 
 const outcrop = """
   I1: conglomerate encloses granite
@@ -173,5 +174,64 @@ test "in files that were joined, a label is the one that the user sees" with sce
     write_file("joined", "\u{feff}A: a cuts b\n\u{feff}B: b cuts a\n")
     expect run_command("check joined -w B")
       == CommandResult { stdout: "Withdrawn: B\nNo conflict in 1 observation.\n" }
+  })
+}
+
+test "--withdraw takes one whole label, wherever it's given" with scenarios {
+  with_tool(() => {
+    write_file("similar", "A: x cuts y\nB: x cuts y\na,b: x cuts y\nA,B: y cuts x\n")
+    for line in ["check similar -w A,B", "-w A,B check similar", "check --withdraw=A,B similar"] {
+      expect run_command(line)
+        == CommandResult { stdout: "Withdrawn: A,B\nNo conflict in 3 observations.\n" }
+    }
+
+    expect run_command("-w A check -w B similar -w a,b")
+      == CommandResult { stdout: "Withdrawn: A, B, a,b\nNo conflict in 1 observation.\n" }
+  })
+}
+
+type Rock = chalk | flint | shale | tuff
+type Fate = kept | withdrawn_in_file | withdrawn_by_option
+type Row { subject: Rock, relation: Relation, object: Rock, fate: Fate, disguise: Disguise }
+type Rows = List<Row> where it.size <= 12
+
+table Disguise | before: Str | after: Str {
+  bare         | ""          | ""
+  quoted       | "\" "       | "\""
+  invisible    | "\u{feff}"  | "\u{200b}"
+  spaced       | "\t"        | "\u{a0}"
+}
+
+fn Disguise.of(self, words: [Str]) -> Text {
+  words.map(word => "{@before}{word}{@after}").join(" ")
+}
+
+test "withdrawing a line finds what deleting it would, however it was typed" (rows: Rows)
+    with scenarios {
+  // This names the two features that are asked about, and doesn't put them in order.
+  base = "T1: till overlies chalk\nT2: till overlies flint\n"
+  var typed: Text = base, plain: Text = base, options = ""
+  for at, row in rows {
+    heading = "L{at}:"
+    words = [heading[..], row.subject.name, row.relation.name, row.object.name]
+    typed.add("{row.disguise.of(words)}  # withdraw T1\n")
+    match row.fate {
+      :kept => plain.add("{words.join(" ")}\n")
+      :withdrawn_in_file => typed = "{row.disguise.of(["withdraw", "L{at}"])}\n{typed}"
+      :withdrawn_by_option => options.add(" -w L{at}")
+    }
+  }
+
+  with_tool(() => {
+    write_file("typed", typed)
+    write_file("plain", plain)
+    got = run_command("compare typed chalk flint{options}")
+    wanted = run_command("compare plain chalk flint")
+    finding = got.stdout.lines().filter(line => not line.starts_with("Withdrawn: "))
+
+    // The two may cite different conflicts of the same size.
+    expect got.exit_code == wanted.exit_code and finding[0] == wanted.stdout.lines()[0]
+    expect finding.size == wanted.stdout.lines().size
+    for cited in finding[1..] { expect plain.lines().has(cited.cut('(').0.trim()) }
   })
 }

@@ -29,6 +29,14 @@ expect 1 "Conflict: these 4 observations can't all be true." 5 check mistaken
 expect 1 'Withdrawn: X2' 200003 check mistaken -w X2
 expect 0 'Withdrawn: X2, S9' 199993 compare mistaken bed10 bed0 -w X2 -w S9
 
+# Names that aren't ASCII are searched for look-alikes, which mustn't compare every pair. The last
+# line has a Latin c.
+sed 's/bed/слой/g' column > russian
+expect 0 'No conflict in 200,000 observations.' 1 check russian
+echo 'X1: cлой0 cuts слой9' >> russian
+expect 2 'strata: line 200001: "cлой0" looks like "слой0" on line 1, but has other characters' 1 \
+  check russian
+
 printf 'S1: gr\350s overlies shale\n' > latin1
 expect 2 "strata: \"latin1\": it isn't UTF-8 text" 1 check latin1
 
