@@ -153,8 +153,10 @@ pub fn AgeOrder.compare(self, first: Str, second: Str) -> Answer {
   if first == second { return :same_feature }
   if @chain_between(first, second) is some(cited) { return :older(cited) }
   if @chain_between(second, first) is some(cited) { return :younger(cited) }
+
+  // With no chain either way, neither order is ruled out.
   proof evidence.only_chains_rule_out(@observations, first, second)
-  proof evidence.only_chains_rule_out(@observations, second, first)
+  proof evidence.only_chains_rule_out(@observations, second, first)  // The other order.
   :undetermined
 }
 

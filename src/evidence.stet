@@ -97,11 +97,6 @@ pub proof fn only_chains_rule_out(observations: [Observation], older: Str, young
   // Suppose that someone saw that order too. Either it fits, or it closes a loop.
   guess = Observation { label: "", subject: younger, relation: :cuts, object: older }
   only_loops_are_impossible(observations + [guess])
-  prove every history: History {
-    if history.fits(observations + [guess]) {
-      history.fits(observations) and history.age(older) > history.age(younger)
-    }
-  }
 
   prove every chain: List<Observation> {
     if is_drawn_from(chain, observations + [guess]) and is_loop(chain) {

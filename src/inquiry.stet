@@ -35,15 +35,9 @@ fn Inquiry.notebook(self) -> Notebook {
   claim if fails UnknownLabel(unknown) { @has_unknown_label(unknown.label) }
 
   var book = field_file.parse(@text)
-  for done, typed in @withdraw {
+  for typed in @withdraw {
     invariant every seen: Observation {
       book.observations.has(seen) == is_stated_in(@text.lines(), seen)
-    }
-
-    invariant every label: Text {
-      book.withdrawn.has(label)
-        == (is_withdrawn_in(@text.lines(), label)
-          or any each in @withdraw[..done] { tidied(each) == label })
     }
 
     book.withdraw(spelling.tidy(typed))

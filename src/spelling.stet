@@ -51,8 +51,6 @@ pub fn has_stray_quote(word: Str) -> Bool {
 
   var follows_digit = false
   for c in word.chars {
-    invariant holds_stray_quote(word) == has_stray_from(utf8_chars(_rest), follows_digit)
-
     if is_double_quote(c) and not follows_digit { return true }
     follows_digit = c.is_digit()
   }
@@ -96,8 +94,6 @@ pub proof fn invisible_is_ignored(before: Str, mark: Char, after: Str) {
     == tidied(before.bytes + after.bytes)
 
   utf8_push(before, Int(mark))
-  utf8_chars_join(before.bytes + utf8_of(Int(mark)), after)
-  utf8_chars_join(before, after)
   invisible_is_skipped([], utf8_chars(before), mark, utf8_chars(after))
 }
 

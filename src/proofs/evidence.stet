@@ -63,15 +63,12 @@ proof fn loop_opens_at(observations: [Observation], guess: Observation, chain: [
 
   if chain.find(guess) is some(at) {
     rest = chain[at + 1..] + chain[..at]
+
+    // The rest of the loop leads back, but may pass through the guess again.
     prove is_chain(rest, guess.younger(), guess.older())
-    prove is_drawn_from(rest, observations + [guess])
     opened = rest[..rest.find(guess) else rest.size]
     prove is_drawn_from(opened, observations)
-    prove is_chain(opened, guess.younger(), guess.older())
   } else {
     loop_is_impossible(chain)
-    prove every history: History {
-      if history.fits(observations) { history.fits(chain) }
-    }
   }
 }

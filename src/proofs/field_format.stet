@@ -1,11 +1,7 @@
 // Why what's written reads back, a word at a time.
 part of field_format
 
-proof fn space_is_skipped(rest: [u8]) {
-  claim words_of([' '] + rest) == words_of(rest)
-
-  prove ([' '] + rest).trim_start_chars(" ") == rest.trim_start_chars(" ")
-}
+proof fn space_is_skipped(rest: [u8]) { claim words_of([' '] + rest) == words_of(rest) }
 
 proof fn ending_has_no_words(ending: [u8]) {
   require is_ending(ending)

@@ -18,9 +18,5 @@ proof fn plain_is_seen(text: [u8], at: Int) {
   decreases text.size - at
   claim seen_after(text[..at], utf8_chars(text[at..])) == text
 
-  if at < text.size {
-    plain_is_seen(text, at + 1)
-    prove utf8_chars(text[at..]) == [Int(text[at])] + utf8_chars(text[at + 1..])
-    prove text[..at] + utf8_of(text[at]) == text[..at + 1]
-  }
+  if at < text.size { plain_is_seen(text, at + 1) }
 }
