@@ -41,8 +41,13 @@ It's UTF-8 text, with one entry on a line.
 | `withdraw S1` | S1 no longer counts. This can go anywhere in the file. |
 | `# a note` | A comment, which can also end a line. It needs the space after the `#`. |
 
-Each observation needs its own label. Put quotes around a name that has spaces. Case matters, so
-`Shale` and `shale` are two features. Any line that can't be read is an error, with its number.
+Each observation needs its own label. Put straight quotes around a name that has spaces or a `#`.
+Around a label, they take in its colon, as in `"S#1:"`. Case matters, so `Shale` and `shale` are two
+features. Any line that can't be read is an error, with its number.
+
+One feature under two spellings could hide a conflict. So invisible characters are ignored, and a
+file is refused if a name has a stray quote (`b"`), or only looks like another, as with a Latin and
+a Cyrillic `a`. NOTES.md has the exact rules. A plain misspelling is still a separate feature.
 
 ## The library
 
@@ -74,13 +79,15 @@ fn main() {
 
 An `AgeOrder` is a snapshot, so build another after changing the notebook.
 
-A million observations take about 3 seconds and 500 MB. Finding the smallest conflict can take
+A million observations take 1 to 3 seconds and about 540 MB. Finding the smallest conflict can take
 quadratic time when long conflicts overlap: 120,000 observations whose smallest conflict had 10,000
 took 75 seconds.
 
 ## What's proved
 
-These hold for every call of the library that returns. An observation *stands* until it's withdrawn.
+These hold for every call that returns. An observation *stands* until it's withdrawn.
+
+**The reasoning** (src/age_order.stet and src/notebook.stet)
 
 - There's an age order exactly when the standing observations can all be true. Otherwise there's a
   conflict, which is made of standing observations and can't be true, and every smaller set can be.
@@ -92,9 +99,35 @@ These hold for every call of the library that returns. An observation *stands* u
 - An observation is refused exactly when its label is in use. Once added, it's never erased or
   changed, and stands until `withdraw` is called with its label.
 
+**Reading a field file** (src/field_file.stet, against the format in src/field_format.stet)
+
+- The notebook has exactly the observations that the lines state, and has withdrawn exactly the
+  labels that they withdraw. Only blank lines and comments are passed over.
+- A line is first tidied of extra spaces and invisible characters, and its accents are composed.
+  That leaves single-spaced, printable ASCII as it is, and gives the same result with or without a
+  zero-width space or a byte order mark. The tidied line's words, quoted or not, arrive unchanged.
+- In a file that's accepted, no two observations share a label, and no two labels or features look
+  alike by the table in src/look_alikes.stet.
+- A file is only refused at a line that breaks the format, repeats a label, withdraws a label that
+  no line has, or has a look-alike of another name in the file.
+
+**The command** (src/inquiry.stet and src/main.stet)
+
+- An observation counts exactly when the file states it, and neither the file nor `--withdraw`
+  withdraws its label. In those terms, a conflict is real and smallest, "no conflict" and answers
+  are only given if all can be true, "older" and "younger" cite a chain between the features that
+  were asked about, and "undetermined" allows both orders.
+- If it exits with 0 or 1, it has printed the report of such a finding for the file that was named,
+  and nothing else, and 1 means a conflict. It never changes a file.
+
 ## What's only tested
 
-- That each relation points the right way, since the proofs take that as their definition.
-  Answers and conflicts are also compared with a model that tries every timeline of five features.
-- Reading the field file, the command's options, wording and exit codes, and speed.
+- That each relation points the right way, since the proofs take that as their definition. Answers
+  and conflicts are also compared with a model that tries every timeline of up to five features.
+- Which other characters count as blank, invisible, quotes or look-alikes. The proofs take those
+  lists as given. The look-alikes are common ones and not all of Unicode's, and don't include `0`
+  and `O`, or `1` and `l`.
+- Turning the command line into options, and a finding into words (src/report.stet). That includes
+  the count in "No conflict", and which complaint a badly formed line gets.
+- When the command exits with 2 or 3, and its speed.
 - That calls finish and don't panic. Indexes and sums are checked at run time where they aren't proved.
