@@ -167,6 +167,24 @@ test "a letter from another alphabet doesn't hide a conflict" with scenarios {
   })
 }
 
+test "a rarer quote, dash or ligature doesn't hide a conflict" with scenarios {
+  (first, second) = each(
+    ("\u{301d}tuff\u{301e}", "tuff"),
+    ("「凝灰岩」", "凝灰岩"),
+    ("\"\u{ab} tuf \u{bb}\"", "tuf"),
+    ("6\"-bed", "6''-bed"),
+    ("A\u{fe63}1", "A-1"),
+    ("l\u{153}ss", "loess"),
+    ("unit-\u{2161}", "unit-II"),
+  )
+
+  with_tool(() => {
+    write_file("mixed", "A: dike cuts {first}\nB: {second} cuts dike\n")
+    got = run_command("check mixed")
+    expect got.exit_code == 2 and got.stdout == ""
+  })
+}
+
 test "in files that were joined, a label is the one that the user sees" with scenarios {
   with_tool(() => {
     write_file("twice", "\u{feff}A: a cuts b\n\u{feff}A: b cuts a\n")
