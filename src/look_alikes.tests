@@ -1,16 +1,22 @@
+import unicode
+
 // The names in each row look alike, and no two rows do.
 const rows: List<List<Text>> = [
   ["coal", "c\u{43e}al", "c\u{3bf}al", "\u{ff43}oal", "'coal'", "\u{2018}coal\u{2019}", "`coal`"],
   ["Coal", "\u{421}oal"],
   ["bed2", "bed2\"", "bed2\u{201d}", "\u{201c}bed2\u{201d}"],
   ["bed\u{2082}"],
-  ["6\"-bed", "6\u{201d}-bed", "6\u{2033}-bed"],
+  ["6\"-bed", "6\u{201d}-bed", "6\u{2033}-bed", "6\u{2ba}-bed", "6''-bed"],
+  ["6'-bed", "6\u{2b9}-bed"],
   ["6-bed", "6\u{2011}bed", "6\u{2013}bed", "6\u{2212}bed"],
   ["A", "\u{410}", "\u{391}"],
   ["A'", "A\u{2019}", "A\u{2032}"],
+  ["A''", "A\u{2032}\u{2032}"],
+  ["A'''", "A\u{2034}"],
   ["flint", "\u{fb02}int"],
   ["lo\u{eb}ss", "lo\u{451}ss"],
-  ["loess"],
+  ["loess", "l\u{153}ss"],
+  ["palaeosol", "pal\u{e6}osol"],
   ["сланец"],
   ["砂岩"],
 ]
@@ -47,4 +53,42 @@ test "a pair is found among other names, in any order and with repeats" (picks: 
 test "Cyrillic and Greek letters take the shape of the Latin ones that they look like" {
   expect shape_of("АВЕЅІЈКМНОРСТУХаеѕіјорсух") == "ABESIJKMHOPCTYXaesijopcyx"
   expect shape_of("ΑΒΕΖΗΙΚΜΝΟΡΤΥΧον") == "ABEZHIKMNOPTYXov"
+}
+
+// These tests take their characters from Unicode's data, so they don't share our tables' omissions.
+fn chars_in(ranges: [Int]) -> List<Char> {
+  var chars = List<Char>()
+  for range in ranges.chunks(2) {
+    for code in range[0]..=range[1] { chars.push(Char.of(u32(code)) else panic("a surrogate")) }
+  }
+
+  chars
+}
+
+fn chars_with(property: Str) -> List<Char> {
+  chars_in(unicode.property_ranges(property) else panic("an unknown property"))
+}
+
+test "a name in quotes of any style looks like the bare name, even spaced or nested" {
+  // Unicode counts the ornaments as symbols.
+  ornaments = chars_in([0x275b, 0x2760, 0x276e, 0x276f, 0x1f676, 0x1f678])
+  marks = chars_with("Quotation_Mark") + ornaments
+  for outer in marks {
+    expect are_alike("{outer}coal{outer}", "coal")
+    expect are_alike("{outer} coal {outer}", "coal")
+    for inner in marks { expect are_alike("{outer}{inner}coal{inner}{outer}", "coal") }
+  }
+}
+
+test "a dash of any style looks like a hyphen" {
+  for dash in chars_with("Dash_Punctuation") {
+    if dash != '-' { expect are_alike("6{dash}bed", "6-bed") }
+  }
+}
+
+test "a ligature, a Roman numeral or a form of another width looks like what it stands for" {
+  for c in chars_in([0x132, 0x133, 0x2160, 0x217f, 0xfb00, 0xfb06, 0xff01, 0xffee]) {
+    name = "bed{c}2"
+    if unicode.nfkc(name) != name { expect are_alike(name, unicode.nfkc(name)) }
+  }
 }
