@@ -34,5 +34,6 @@
   that changes the direction of text, or an unquoted word with a `#` or a double quote of any style
   in it, such as `#3`, `b#note`, `b"` or `“b”`. A quote after a digit marks inches, and is allowed.
 - A field file is also refused if two labels or two features, even withdrawn ones, differ only in a
-  Cyrillic or Greek letter that looks Latin, a ligature, a fullwidth form, the style of a dash or a
-  quote, or quotes around the name. `A` and `A'` are two names, and so are `S1` and `S₁`.
+  Cyrillic or Greek letter that looks Latin, a ligature (`œ` and `oe`), a Roman numeral (`Ⅱ` and
+  `II`), a fullwidth or halfwidth form, the style of a dash or a quote, or quotes around the name
+  (`「b」` and `b`). `A`, `A'` and `A''` are three names, and `S1` and `S₁` are two.

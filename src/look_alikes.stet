@@ -53,26 +53,61 @@ fn shape_of(name: Str) -> Text {
 
   var shape = ""
   for c in unicode.nfd(name).chars {
-    if is_variant_form(c) { shape.add(unicode.nfkd("{c}")) } else { shape.push_char(twin_of(c)) }
+    if spelled_out(c) is some(parts) {
+      for part in parts.chars { shape.push_char(twin_of(part)) }
+    } else {
+      shape.push_char(twin_of(c))
+    }
   }
 
-  // A single quote by itself is a prime, so A and A' are plainly two beds.
-  if shape.strip_prefix("'")?.strip_suffix("'") is some(inside) { return inside }
-  shape.trim_chars("\"")
+  // Inches can be marked by a double quote, or by two single ones.
+  unquoted(shape).replace("\"", "''")
 }
 
-// The micro sign, a ligature such as fi, or fullwidth ASCII.
-fn is_variant_form(c: Char) -> Bool {
-  c is '\u{b5}' | '\u{fb00}'..='\u{fb06}' | '\u{ff01}'..='\u{ff5e}'
+const double_quote_or_space = ascii_set("\" ")
+
+// A single quote only comes off as one of a pair. By itself it's a prime, and A and A' are plainly
+// two beds.
+fn unquoted(name: Str) -> Str {
+  var inside = name.trim_chars(double_quote_or_space)
+  while inside.strip_prefix("'")?.strip_suffix("'") is some(rest) {
+    inside = rest.trim_chars(double_quote_or_space)
+  }
+
+  inside
+}
+
+// The ordinary characters that a ligature or a variant form stands for. A subscript isn't one,
+// since it doesn't look like them.
+fn spelled_out(c: Char) -> Text? {
+  match c {
+    'æ' => "ae"
+    'Æ' => "AE"
+    'œ' => "oe"
+    'Œ' => "OE"
+    // The ligatures that Unicode can take apart, such as ij and fi.
+    '\u{132}' | '\u{133}' | '\u{fb00}'..='\u{fb06}' => unicode.nfkd("{c}")
+    // The micro sign, a triple prime and the Roman numerals.
+    '\u{b5}' | '\u{2034}' | '\u{2160}'..='\u{217f}' => unicode.nfkd("{c}")
+    // Vertical corner brackets, and fullwidth and halfwidth forms.
+    '\u{fe41}'..='\u{fe44}' | '\u{ff01}'..='\u{ffee}' => unicode.nfkd("{c}")
+    else => none
+  }
 }
 
 // The ASCII that a dash, a quote, or a Cyrillic or Greek letter looks like. Others stay as they
 // are.
 fn twin_of(c: Char) -> Char {
   match c {
-    '\u{2010}'..='\u{2015}' | '\u{2212}' => '-'
-    '`' | '\u{b4}' | '\u{2b9}'..='\u{2bc}' | '\u{2018}'..='\u{201b}' | '\u{2032}' => '\''
-    _ if c == '\u{2033}' or spelling.is_double_quote(c) => '"'
+    '\u{2d7}' | '\u{2043}' | '\u{2212}' => '-'
+    _ if unicode.category(c) is :dash_punctuation => '-'
+    // Accents and primes, and then curly, angled and ornamental quotes.
+    '`' | '\u{b4}' | '\u{2b9}' | '\u{2bb}' | '\u{2bc}' | '\u{2032}' => '\''
+    '\u{2018}'..='\u{201b}' | '\u{2039}' | '\u{203a}' => '\''
+    '\u{275b}' | '\u{275c}' | '\u{275f}' | '\u{276e}' | '\u{276f}' => '\''
+    // Double primes, and the brackets that Chinese and Japanese use as quotes.
+    '\u{2ba}' | '\u{2ee}' | '\u{2033}' | '\u{300a}'..='\u{300f}' => '"'
+    _ if spelling.is_double_quote(c) => '"'
     '\u{410}' | '\u{391}' => 'A'
     '\u{412}' | '\u{392}' => 'B'
     '\u{421}' => 'C'

@@ -58,9 +58,11 @@ pub fn has_stray_quote(word: Str) -> Bool {
   false
 }
 
-// The straight one, guillemets, the four curly ones and the fullwidth one.
+// The straight one, guillemets, and the curly, East Asian and ornamental ones.
 pub fn is_double_quote(c: Char) -> Bool {
-  c is '"' | '\u{ab}' | '\u{bb}' | '\u{201c}'..='\u{201f}' | '\u{ff02}'
+  c is '"' | '\u{ab}' | '\u{bb}' | '\u{201c}'..='\u{201f}' | '\u{2e42}'
+    or c is '\u{301d}'..='\u{301f}' | '\u{ff02}'
+    or c is '\u{275d}' | '\u{275e}' | '\u{2760}' | '\u{1f676}'..='\u{1f678}'
 }
 
 // What `tidy` returns, for claims to use.
