@@ -29,6 +29,20 @@ expect 1 "Conflict: these 4 observations can't all be true." 5 check mistaken
 expect 1 'Withdrawn: X2' 200003 check mistaken -w X2
 expect 0 'Withdrawn: X2, S9' 199993 compare mistaken bed10 bed0 -w X2 -w S9
 
+# Two boreholes that are correlated all the way, and logged from the top down. One mistake puts the
+# basement on the soil. This takes under a second, unless every bed starts a search of its own.
+awk 'BEGIN {
+  for (i = 30000; i > 0; i--) {
+    print "S" ++n ": north" i " overlies north" i - 1 "\nS" ++n ": north" i " overlies south" i - 1
+    print "S" ++n ": south" i " overlies north" i - 1 "\nS" ++n ": south" i " overlies south" i - 1
+  }
+  print "T1: soil overlies north30000\nT2: soil overlies south30000"
+  print "B1: north0 overlies basement\nB2: south0 overlies basement\nX1: basement overlies soil"
+}' > boreholes
+started=$(date +%s)
+expect 1 "Conflict: these 30003 observations can't all be true." 30004 check boreholes
+[ $(($(date +%s) - started)) -lt 15 ] || { echo "one mistake took too long to find"; exit 1; }
+
 # Names that aren't ASCII are searched for look-alikes, which mustn't compare every pair. The last
 # line has a Latin c.
 sed 's/bed/слой/g' column > russian
