@@ -79,9 +79,9 @@ fn main() {
 
 An `AgeOrder` is a snapshot, so build another after changing the notebook.
 
-A million observations take 1 to 3 seconds and about 540 MB. Finding the smallest conflict can take
-quadratic time when long conflicts overlap: 120,000 observations whose smallest conflict had 10,000
-took 75 seconds.
+A million observations take 1 to 4 seconds and about 540 MB. Finding the smallest conflict can still
+take quadratic time if several mistakes make overlapping conflicts. The slowest case that was tried,
+with 10 mistakes among 120,000 observations, took 9 seconds.
 
 ## What's proved
 

@@ -2,7 +2,7 @@
 // older than another, and a chain is a list of the numbers of links that join end to end.
 part proofs/network
 
-import graph
+import ./ranking
 
 pub data Link { older: Size, younger: Size }
 
@@ -42,23 +42,8 @@ pub fn Network.new(feature_count: Size, take links: List<Link>) -> Network {
   var leaving = List.filled(feature_count, List<Size>())
   for number, link in links { leaving[link.older].push(number) }
 
-  ranks = rank_features(feature_count, links)
+  ranks = ranking.rank_features(feature_count, links)
   Network { feature_count, links, leaving, ranks }
-}
-
-// Ranks the features in depth-first postorder, so that a link only leads to a lower rank if it's
-// part of a loop. Any ranks would give right answers, but these make `shortest_loop` fast.
-fn rank_features(feature_count: Size, links: [Link]) -> List<Size> {
-  claim result.size == feature_count and links.size < Size.max_items()
-
-  edges = links.map(link => (Int(link.younger), Int(link.older)))
-  to_older = graph.Graph.from_edges(feature_count, edges) else panic("over 2^30 features or links")
-  var ranks = List<Size>.filled(feature_count, 0)
-  for rank, feature in to_older.postorder(List.filled_by(feature_count, feature => feature)) {
-    ranks[feature] = rank
-  }
-
-  ranks
 }
 
 // Returns a loop with the fewest links, if there's any.

@@ -34,7 +34,7 @@ test "the shortest loop is found, whether it comes before, after or inside a lon
 
 type Feature = Size where it < 8
 
-// The speed of `shortest_loop` rests on this.
+// The speed of `shortest_loop` rests on this. A network this small has too few peaks to lift any.
 test "a link only leads to a lower rank if it's part of a loop" (pairs: List<(Feature, Feature)>) {
   network = network_of(8, pairs.map(((older, younger)) => (Size(older), Size(younger))))
   for link in network.links {

@@ -1,0 +1,61 @@
+// Ranks the features for `Network.shortest_loop`, whose search from a feature ends at once unless
+// the feature is a *peak*, with a link to a lower rank. Any ranks would give right answers, but
+// it's only fast if there are few peaks, or the loops are short.
+import graph
+import ./network { Link }
+
+// Each peak, and each round of ranking, may cost a pass over all the links.
+const few_peaks = 8
+const max_rounds = 32
+
+// One mistake can close thousands of loops, and depth-first order may give each its own peak. So
+// this lifts a feature that many of them pass through above all the others, and ranks those again.
+pub fn rank_features(feature_count: Size, links: [Link]) -> List<Size> {
+  claim result.size == feature_count and links.size < Size.max_items()
+
+  var ranks = depth_first_ranks(feature_count, links), rest = copy links, lifted = List<Size>()
+  for _ in 0..max_rounds {
+    downward = rest.filter(link => ranks[link.younger] < ranks[link.older])
+    if Set.of(downward.map(link => link.older)).size <= few_peaks { break }
+
+    peak = busiest_peak(ranks, downward)
+    lifted.push(peak)
+    rest.retain(link => link.older != peak)
+    ranks = depth_first_ranks(feature_count, rest)
+  }
+
+  for at, feature in lifted { ranks[feature] = feature_count + at }
+
+  ranks
+}
+
+// In depth-first postorder, a link only leads to a lower rank if it's part of a loop.
+fn depth_first_ranks(feature_count: Size, links: [Link]) -> List<Size> {
+  claim result.size == feature_count and links.size < Size.max_items()
+
+  edges = links.map(link => (Int(link.younger), Int(link.older)))
+  to_older = graph.Graph.from_edges(feature_count, edges) else panic("over 2^30 features or links")
+  var ranks = List<Size>.filled(feature_count, 0)
+  for rank, feature in to_older.postorder(List.filled_by(feature_count, feature => feature)) {
+    ranks[feature] = rank
+  }
+
+  ranks
+}
+
+// The peak whose rank the most downward links pass. Each of them closes a loop that climbs back
+// through the ranks in between, so that's where the most loops are likely to meet.
+fn busiest_peak(ranks: [Size], downward: [Link]) -> Size {
+  var passing = List.filled(ranks.size + 1, 0)
+  for link in downward {
+    passing[ranks[link.younger] + 1] += 1
+    passing[ranks[link.older] + 1] -= 1
+  }
+
+  for rank in 1..passing.size { passing[rank] += passing[rank - 1] }
+
+  // Of equals, the lowest is the nearest to where the loops meet.
+  busiest = downward.max_by(link => (passing[ranks[link.older]], -ranks[link.older]))
+    else panic("there's a peak")
+  busiest.older
+}
