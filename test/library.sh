@@ -1,0 +1,39 @@
+#!/bin/sh
+# Adds the library to another project, and calls it from there as README.md says to.
+set -e
+
+library=$(cd "$(dirname "$0")/.." && pwd)
+stet new survey tool empty > /dev/null
+cd survey
+stet add "$library" geo/strata
+
+cat > src/main.stet <<'END'
+import geo/strata { AgeOrder, Notebook, Observation }
+
+fn main() {
+  var book = strata.parse("S1: shale overlies sandstone\nC1: dike cuts shale")
+  book.add(Observation("I1", "sandstone", :encloses, "dike"))
+  say_order(book)
+  book.withdraw("I1")
+  say_order(book)
+}
+
+fn say_order(book: Notebook) {
+  order = AgeOrder(book) catch conflict {
+    Console.print("recheck {conflict.observations.size}")
+    return
+  }
+
+  if order.compare("sandstone", "dike") is :older(cited) {
+    for seen in cited { Console.print("{seen}") }
+  }
+}
+END
+
+stet build src/main.stet --dev -o survey
+./survey > out
+diff - out <<'END'
+recheck 3
+S1: shale overlies sandstone
+C1: dike cuts shale
+END
