@@ -51,15 +51,13 @@ a Cyrillic `a`. NOTES.md has the exact rules. A plain misspelling is still a sep
 
 ## The library
 
-A program in src/ uses it like this:
+Add it to your project with `stet add DIR geo/strata`, where DIR is this folder, and use it like this:
 
 ```stet
-import ./age_order { AgeOrder }
-import ./notebook { Notebook }
-import ./observation { Observation }
+import geo/strata { AgeOrder, Notebook, Observation }
 
 fn main() {
-  var book = Notebook()  // Or field_file.parse(text).
+  var book = Notebook()  // Or strata.parse(text).
   book.add(Observation("S1", "shale", :overlies, "sandstone"))
   book.add(Observation("C1", "dike", :cuts, "shale"))
   book.add(Observation("I1", "sandstone", :encloses, "dike"))

@@ -42,7 +42,7 @@ pub UnknownFeature is Shown {
 }
 
 // Fails with a smallest Conflict if the observations that stand can't all be true.
-pub fn AgeOrder.new(notebook: Notebook) -> AgeOrder {
+pub fn AgeOrder.new(notebook: Notebook) -> AgeOrder fails Conflict {
   spec standing = notebook.standing()
 
   claim if succeeds { result.observations == standing }
@@ -119,7 +119,7 @@ pub fn AgeOrder.new(notebook: Notebook) -> AgeOrder {
 pub fn AgeOrder.has_feature(self, name: Str) -> Bool { @numbers.has(name) }
 
 // Says whether `first` is older than `second`, citing as few observations as will prove it.
-pub fn AgeOrder.compare(self, first: Str, second: Str) -> Answer {
+pub fn AgeOrder.compare(self, first: Str, second: Str) -> Answer fails UnknownFeature {
   claim succeeds == (@has_feature(first) and @has_feature(second))
   claim if succeeds {
     match result {

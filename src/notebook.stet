@@ -38,7 +38,7 @@ pub fn Notebook.new() -> Notebook {
 }
 
 // Adds an observation, even if it contradicts the others. A withdrawn one keeps its label.
-pub fn Notebook.add(edit self, take seen: Observation) {
+pub fn Notebook.add(edit self, take seen: Observation) fails LabelInUse {
   claim fails == any earlier in old @observations { earlier.label == (old seen).label }
   claim if succeeds { @observations == old @observations + [old seen] }
   claim if succeeds { not @withdrawn.has((old seen).label) }
@@ -50,7 +50,7 @@ pub fn Notebook.add(edit self, take seen: Observation) {
 }
 
 // Stops one observation from counting. Withdrawing it again changes nothing.
-pub fn Notebook.withdraw(edit self, label: Str) {
+pub fn Notebook.withdraw(edit self, label: Str) fails UnknownLabel {
   claim succeeds == any seen in @observations { seen.label == label }
   claim @observations == old @observations
   claim every other: Text {
