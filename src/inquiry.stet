@@ -1,8 +1,8 @@
 // One question about a field file, from what the user wrote to what they're told.
-import ./age_order { AgeOrder, Answer, Conflict, UnknownFeature }
+import ./age_order { AgeOrder, Answer, Conflict, UnknownFeature, is_named_in }
 import ./evidence { History, can_all_be_true, is_chain }
 import ./field_file { BadLine }
-import ./field_format { is_label_in, is_stated_in, is_withdrawn_in }
+import ./field_format { is_stated_in, is_well_formed, is_withdrawn_in }
 import ./notebook { Notebook, UnknownLabel }
 import ./observation { Observation }
 import ./spelling { tidied }
@@ -22,7 +22,8 @@ pub type Finding =
 pub fn Inquiry.outcome(self) -> Outcome fails BadLine | UnknownLabel | UnknownFeature {
   claim if succeeds { @is_settled_by(result) }
 
-  // Apart from a bad line, it only refuses a label or a feature that the file doesn't have.
+  // It only refuses a line that's at fault, or a label or a feature that the file doesn't have.
+  claim if fails BadLine(bad) { @has_bad_line(bad) }
   claim if fails UnknownLabel(unknown) { @has_unknown_label(unknown.label) }
   claim if fails UnknownFeature(unknown) { @has_unknown_feature(unknown.name) }
 
@@ -31,14 +32,17 @@ pub fn Inquiry.outcome(self) -> Outcome fails BadLine | UnknownLabel | UnknownFe
 }
 
 fn Inquiry.notebook(self) -> Notebook {
-  claim if succeeds { @is_held_in(result) }
+  claim if succeeds { @is_held_in(result) and @is_readable() }
+  claim if fails BadLine(bad) { @has_bad_line(bad) }
   claim if fails UnknownLabel(unknown) { @has_unknown_label(unknown.label) }
 
   var book = field_file.parse(@text)
-  for typed in @withdraw {
+  for done, typed in @withdraw {
     invariant every seen: Observation {
       book.observations.has(seen) == is_stated_in(@text.lines(), seen)
     }
+
+    invariant every each in @withdraw[..done] { @has_label(tidied(each)) }
 
     book.withdraw(spelling.tidy(typed))
   }
@@ -52,6 +56,7 @@ fn Inquiry.finding_in(self, book: Notebook) -> Finding {
 
   prove every seen: Observation { book.standing().has(seen) == @counts(seen) }
   prove every history: History { history.fits(book.standing()) == @allows(history) }
+  prove every name: Text { is_named_in(name, book.observations) == @has_feature(name) }
   order = AgeOrder(book) catch conflict { return :conflict(conflict) }
   match @question {
     :check => :no_conflict(order.observations.size)
@@ -68,10 +73,28 @@ spec fn Inquiry.is_held_in(self, book: Notebook) -> Bool {
   }) and every label: Text { book.withdrawn.has(label) == @withdraws(label) }
 }
 
-// The outcome lists just the labels that the user withdrew, and its finding is right.
+// Nothing that the user wrote was passed over, the outcome lists just the labels that they
+// withdrew, and its finding is right.
 pub spec fn Inquiry.is_settled_by(self, outcome: Outcome) -> Bool {
-  @supports(outcome.finding)
+  @is_readable()
+    and @supports(outcome.finding)
     and every label: Text { outcome.withdrawn.has(label) == @withdraws(label) }
+}
+
+// Every line can be read, and every label that was typed is in the file.
+spec fn Inquiry.is_readable(self) -> Bool {
+  (every line in @text.lines() { is_well_formed(line) })
+    and every typed in @withdraw { @has_label(tidied(typed)) }
+}
+
+spec fn Inquiry.has_label(self, label: [u8]) -> Bool {
+  any seen: Observation { is_stated_in(@text.lines(), seen) and label == seen.label }
+}
+
+spec fn Inquiry.has_feature(self, name: Str) -> Bool {
+  any seen: Observation {
+    is_stated_in(@text.lines(), seen) and (seen.subject == name or seen.object == name)
+  }
 }
 
 spec fn Inquiry.withdraws(self, label: Str) -> Bool {
@@ -103,6 +126,8 @@ spec fn Inquiry.supports(self, finding: Finding) -> Bool {
       and @question is :compare(typed_first, typed_second)
       and tidied(typed_first) == first
       and tidied(typed_second) == second
+      and @has_feature(first)
+      and @has_feature(second)
       and @supports_answer(first, second, answer)
   }
 }
@@ -128,14 +153,17 @@ spec fn Inquiry.allows_order(self, older: Str, younger: Str) -> Bool {
   }
 }
 
+spec fn Inquiry.has_bad_line(self, bad: BadLine) -> Bool {
+  1 <= bad.number <= @text.lines().size
+    and field_file.is_at_fault(@text.lines(), bad.number - 1, bad.problem)
+}
+
 spec fn Inquiry.has_unknown_label(self, label: Str) -> Bool {
-  not is_label_in(@text.lines(), label) and any typed in @withdraw { tidied(typed) == label }
+  not @has_label(label) and any typed in @withdraw { tidied(typed) == label }
 }
 
 spec fn Inquiry.has_unknown_feature(self, name: Str) -> Bool {
   @question is :compare(first, second)
     and (tidied(first) == name or tidied(second) == name)
-    and every seen: Observation {
-      if is_stated_in(@text.lines(), seen) { seen.subject != name and seen.object != name }
-    }
+    and not @has_feature(name)
 }
