@@ -5,6 +5,14 @@
   Answering from the rest would set the conflicting observations aside, which only the user may do.
 - **Should `Shale` and `shale` in one file be refused, as look-alikes are?** For now they're two
   features, since beds such as `2a` and `2A` may really differ. A slip in case can hide a conflict.
+  So can a full stop or a comma after a name, as in `S1: shale overlies chalk.`, and so can `S0` for
+  `SO`, or a Greek `Γ` for a Cyrillic `Г`. Refusing such pairs would also refuse some right files.
+- **Should a comment be refused if it may have swallowed something?** For now it isn't. If files are
+  joined, and the first ends in a comment with no line ending, the second's first observation
+  becomes part of that comment. `bed # 3` is read as `bed`. And in `"dike  # width 6"`, the inch
+  mark closes a quote that was left open, so the comment becomes part of the name.
+- **Should `A` and `A″` be allowed in one file?** For now they're refused, since a double prime looks
+  like a stray quote. `A''` is allowed beside `A`, and so it isn't seen as a look-alike of `A″`.
 
 ## Rules that must always hold
 1. When I'm told that one feature is older than another, the observations cited are mine, I haven't

@@ -43,7 +43,8 @@ It's UTF-8 text, with one entry on a line.
 
 Each observation needs its own label. Put straight quotes around a name that has spaces or a `#`.
 Around a label, they take in its colon, as in `"S#1:"`. Case matters, so `Shale` and `shale` are two
-features. Any line that can't be read is an error, with its number.
+features. Any line that can't be read is an error, with its number. Before you join files, see that
+each one ends with a line ending, or a closing comment will swallow the next file's first line.
 
 One feature under two spellings could hide a conflict. So invisible characters are ignored, and a
 file is refused if a name has a stray quote (`b"`), or only looks like another, as with a Latin and
