@@ -185,6 +185,70 @@ test "a rarer quote, dash or ligature doesn't hide a conflict" with scenarios {
   })
 }
 
+fn slip_refusal(line: Int, name: Str, earlier: Str) -> CommandResult {
+  refusal(
+    "line {line}: \"{name}\" differs from \"{earlier}\" on line 1 only in case or final "
+      + "punctuation: spell them the same, or rename one if they're two features"
+  )
+}
+
+test "a capital letter or a full stop doesn't hide a conflict" with scenarios {
+  with_tool(() => {
+    write_file("capital", "S1: Shale overlies sandstone\nS2: sandstone overlies shale\n")
+    expect run_command("check capital") == slip_refusal(2, "shale", "Shale")
+    write_file("stop", "S1: shale overlies chalk.\nS2: chalk overlies shale\n")
+    expect run_command("compare stop chalk shale") == slip_refusal(2, "chalk", "chalk.")
+    write_file("russian", "S1: Туф overlies глина\nS2: глина overlies туф\n")
+    expect run_command("check russian") == slip_refusal(2, "туф", "Туф")
+    write_file("accent", "S1: Île overlies marl\n\nS2: marl overlies île\n")
+    expect run_command("check accent") == slip_refusal(3, "île", "Île")
+  })
+}
+
+test "a slip counts even in an observation that's withdrawn" with scenarios {
+  text = "S1: \"ash 3\" overlies marl\nS2: marl overlies \"ASH 3;\"\n"
+  with_tool(() => {
+    write_file("both", text)
+    expect run_command("check both -w S2") == slip_refusal(2, "ASH 3;", "ash 3")
+    write_file("revised", text + "withdraw S2\n")
+    expect run_command("check revised") == slip_refusal(2, "ASH 3;", "ash 3")
+  })
+}
+
+test "case tells labels apart, and beds in a run of one or two letters" with scenarios {
+  text = "S1: \"bed 2A\" overlies \"bed 2a\"\nS2: Tr overlies TR\ns1: \"bed 2a\" overlies Tr\n"
+  stdout = """
+    TR is older than bed 2A.
+      S2: Tr overlies TR (superposition: TR is older)
+      s1: bed 2a overlies Tr (superposition: Tr is older)
+      S1: bed 2A overlies bed 2a (superposition: bed 2a is older)
+
+    """
+
+  with_tool(() => {
+    write_file("short", text)
+    expect run_command("compare short TR 'bed 2A'") == CommandResult { stdout }
+  })
+}
+
+test "a name keeps its capitals and its full stops, and is asked for with them" with scenarios {
+  stdout = """
+    1.2 is younger than 12.
+      S2: Morrison Fm. overlies 12 (superposition: 12 is older)
+      S1: 1.2 overlies Morrison Fm. (superposition: Morrison Fm. is older)
+
+    """
+
+  with_tool(() => {
+    write_file("stops", "S1: 1.2 overlies \"Morrison Fm.\"\nS2: \"Morrison Fm.\" overlies 12\n")
+    expect run_command("compare stops 1.2 12") == CommandResult { stdout }
+    expect run_command("compare stops 'Morrison Fm' 12")
+      == refusal("no observation names the feature \"Morrison Fm\"")
+    expect run_command("compare outcrop Shale vein")
+      == refusal("no observation names the feature \"Shale\"")
+  })
+}
+
 test "in files that were joined, a label is the one that the user sees" with scenarios {
   with_tool(() => {
     write_file("twice", "\u{feff}A: a cuts b\n\u{feff}A: b cuts a\n")
