@@ -131,3 +131,113 @@ test "a damaged file is refused, or else no line of it is skipped" (position: u1
   expect book.observations.size
     == first_words.count(word => not word.starts_with("#") and word != "withdraw")
 }
+
+// Whether a file that names just these two features is refused for it.
+fn is_refused(first: Str, second: Str) -> Bool {
+  book = parse("A: \"{first}\" cuts \"{second}\"") catch _ { return true }
+  expect book.observations == [Observation("A", first, :cuts, second)]
+  false
+}
+
+// The words in each row differ only by a slip of case, and no two rows do.
+const word_rows: List<List<Text>> = [
+  ["shale", "Shale", "SHALE", "shalE"],
+  ["trc", "TRc", "Trc"],
+  ["île", "Île", "ÎLE"],
+  ["ile", "Ile"],
+  ["туф", "Туф", "ТУФ"],
+  ["ту\u{301}ф", "Ту\u{301}ф", "ТУ\u{301}Ф"],
+  ["λάβας", "Λάβας", "ΛΆΒΑΣ"],
+  ["a"],
+  ["A"],
+  ["Tr"],
+  ["TR"],
+  ["él"],
+  ["Él"],
+  ["ю\u{301}г"],
+  ["Ю\u{301}г"],
+  ["층b"],
+  ["층B"],
+  ["1.2"],
+  ["1,2"],
+  ["12"],
+  [".12"],
+]
+
+const joints = [" ", "-", "2", ". "]
+const endings = ["", ".", ",", ";", "...", ".,", " ;"]
+
+// A word for each of two names, from the same row unless `other_row` is given.
+type WordPair { row: u8, other_row: u8?, first: u8, second: u8, joint: u8 }
+type WordPairs = List<WordPair> where 1 <= it.size <= 3
+
+fn pick<T>(choices: [T], number: u8) -> read T { choices[Int(number) % choices.size] }
+
+test "two features are refused exactly when slips are all that tell them apart" (
+  pairs: WordPairs,
+  first_ending: u8,
+  second_ending: u8,
+) {
+  var first = "", second = "", is_one_feature = true
+  for at, pair in pairs {
+    (row, other_row) = (pick(word_rows, pair.row), pick(word_rows, pair.other_row else pair.row))
+    joint = if at == 0 { "" } else { pick(joints, pair.joint) }
+    first.add("{joint}{pick(row, pair.first)}")
+    second.add("{joint}{pick(other_row, pair.second)}")
+    if row != other_row { is_one_feature = false }
+  }
+
+  first.add(pick(endings, first_ending))
+  second.add(pick(endings, second_ending))
+  expect is_refused(first, second) == (is_one_feature and first != second)
+}
+
+test "two words are refused exactly when they're in one row" {
+  for row in word_rows {
+    for other_row in word_rows {
+      for first in row {
+        for second in other_row {
+          expect is_refused(first, second) == (row == other_row and first != second)
+        }
+      }
+    }
+  }
+}
+
+// This takes its letters from Unicode's data, so it has every script.
+test "the case of any letter is a slip in a run of three, and not in a run of two" {
+  ranges = unicode.category_ranges("LC") else panic("an unknown category")
+  for range in ranges.chunks(2) {
+    for code in range[0]..=range[1] {
+      letter = unicode.nfc("{Char.of(u32(code)) else panic("a surrogate")}")
+      for recased in [unicode.nfc(unicode.upper(letter)), unicode.nfc(unicode.lower(letter))] {
+        if recased == letter { continue }
+        expect is_refused("{letter}zz", "{recased}zz") and is_refused("zz{letter}", "zz{recased}")
+        expect not is_refused("bed z{letter}", "bed z{recased}")
+      }
+    }
+  }
+}
+
+test "two letters that share a capital still tell names apart" {
+  expect is_refused("Löß", "LÖSS") and is_refused("Löss", "LÖSS")
+  expect is_refused("Weißwasser", "WEISSWASSER") and is_refused("Löß", "löß.")
+  expect not is_refused("Löß", "Löss") and not is_refused("Maße", "masse")
+
+  // In Turkish, the capital of i is İ, and the capital of ı is I.
+  expect is_refused("Kireçtaşı", "KİREÇTAŞI") and is_refused("ince", "İnce")
+  expect not is_refused("kır", "kir") and not is_refused("Ince", "İnce")
+}
+
+test "a full stop, a comma or a semicolon of any script is a slip, but only at the end" {
+  for stop in ".,;。、，．；｡﹒،؛۔։।።".chars {
+    expect is_refused("砂岩{stop}", "砂岩") and is_refused("2a{stop}", "2a;{stop}")
+    expect not is_refused("1{stop}2", "12") and not is_refused("{stop}5", "5")
+  }
+
+  for other in ":?!')-".chars { expect not is_refused("chalk{other}", "chalk") }
+}
+
+test "labels aren't searched for slips" {
+  expect parse("Obs1: x cuts y\nobs1: x cuts y\nobs1.: Obs1 cuts y").observations.size == 3
+}
