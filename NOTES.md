@@ -3,10 +3,10 @@
 ## Open questions about the spec
 - **Should a conflict block questions about features that it doesn't touch?** For now it does.
   Answering from the rest would set the conflicting observations aside, which only the user may do.
-- **Should `Shale` and `shale` in one file be refused, as look-alikes are?** For now they're two
-  features, since beds such as `2a` and `2A` may really differ. A slip in case can hide a conflict.
-  So can a full stop or a comma after a name, as in `S1: shale overlies chalk.`, and so can `S0` for
-  `SO`, or a Greek `Γ` for a Cyrillic `Г`. Refusing such pairs would also refuse some right files.
+- **Should a slip be caught when it's combined with another style of dash or quote?** For now it
+  isn't, so `Bed–3` and `bed-3`, or `'Shale'` and `shale`, are two features. They differ by more
+  than a slip, and rule 9 keeps such a file's answer. The same goes for a look-alike letter, which
+  the owner has accepted.
 - **Should a comment be refused if it may have swallowed something?** For now it isn't. If files are
   joined, and the first ends in a comment with no line ending, the second's first observation
   becomes part of that comment. `bed # 3` is read as `bed`. And in `"dike  # width 6"`, the inch
@@ -26,6 +26,10 @@
 6. A label means one observation.
 7. In a field file, an invisible character, or a double quote or a comment that's stuck to a word,
    never turns one of my features or labels into two.
+8. In a field file, a slip of case in a run of three or more letters, or a full stop, comma or
+   semicolon at the end of a name, never turns one of my features into two without my being told.
+9. The search for those slips changes nothing for a file that has no such pair of names. Two
+   spellings are never merged, and neither is corrected.
 
 ## Other rules that a user would notice
 - A file and a question always give the same answer. Which of several equally small conflicts or
@@ -45,3 +49,10 @@
   Cyrillic or Greek letter that looks Latin, a ligature (`œ` and `oe`), a Roman numeral (`Ⅱ` and
   `II`), a fullwidth or halfwidth form, the style of a dash or a quote, or quotes around the name
   (`「b」` and `b`). `A`, `A'` and `A''` are three names, and `S1` and `S₁` are two.
+- For slips of case, a run of letters ends at anything that Unicode doesn't call a letter or an
+  accent. Letters with no case count, so `砂岩A` beside `砂岩a` is refused.
+- `LÖSS` is a slip for `Löß` or for `Löss`, and `KIR` for the Turkish `kır` or for `kir`. But `Löß`
+  and `Löss` are two features, as are `kır` and `kir`. So are `Ile` and `île`, or Greek capitals that
+  drop their accent and the word that has it.
+- At the end of a name, East Asian, Arabic, Armenian, Devanagari and Ethiopic full stops, commas and
+  semicolons count as slips too, and so does a space before one, as in `"craie ;"` beside `craie`.

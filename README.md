@@ -42,13 +42,27 @@ It's UTF-8 text, with one entry on a line.
 | `# a note` | A comment, which can also end a line. It needs the space after the `#`. |
 
 Each observation needs its own label. Put straight quotes around a name that has spaces or a `#`.
-Around a label, they take in its colon, as in `"S#1:"`. Case matters, so `Shale` and `shale` are two
-features. Any line that can't be read is an error, with its number. Before you join files, see that
-each one ends with a line ending, or a closing comment will swallow the next file's first line.
+Around a label, they take in its colon, as in `"S#1:"`. Any line that can't be read is an error,
+with its number. Before you join files, see that each one ends with a line ending, or a closing
+comment will swallow the next file's first line.
 
 One feature under two spellings could hide a conflict. So invisible characters are ignored, and a
 file is refused if a name has a stray quote (`b"`), or only looks like another, as with a Latin and
 a Cyrillic `a`. NOTES.md has the exact rules. A plain misspelling is still a separate feature.
+
+A file is also refused if two features, even in withdrawn observations, differ only by a *slip* of
+one or both of these kinds. The message gives both spellings and their lines.
+
+- The case of letters, in any script, in a run of three or more: `Shale` and `shale`, or `"Bed 3"`
+  and `"bed 3"`. An accented letter is one letter. In a shorter run case tells beds apart, so `2a`
+  and `2A`, or `Tr` and `TR`, are two features.
+- Full stops, commas or semicolons at the end: `chalk.` and `chalk`. Elsewhere they count, so `1.2`
+  and `12` are two features.
+
+This refuses a few right files, such as one with both `TRc` and `Trc`. The cure is to rename one
+bed. A slip may go unnoticed if the two names also differ by a look-alike. A name that's always
+spelled one way is kept as written, and has to be asked for with its capitals and its full stop.
+Labels aren't affected, so `S1` and `s1` are two.
 
 ## The library
 
@@ -106,9 +120,11 @@ These hold for every call that returns. An observation *stands* until it's withd
   That leaves single-spaced, printable ASCII as it is, and gives the same result with or without a
   zero-width space or a byte order mark. The tidied line's words, quoted or not, arrive unchanged.
 - In a file that's accepted, no two observations share a label, and no two labels or features look
-  alike by the table in src/look_alikes.stet.
+  alike by the table in src/look_alikes.stet. No two features differ by a slip, as src/slips.stet
+  defines one.
 - A file is only refused at a line that breaks the format, repeats a label, withdraws a label that
-  no line has, or has a look-alike of another name in the file.
+  no line has, has a look-alike of another name in the file, or has a feature that differs from
+  another by a slip.
 
 **The command** (src/inquiry.stet and src/main.stet)
 
@@ -128,6 +144,8 @@ These hold for every call that returns. An observation *stands* until it's withd
 - Which other characters count as blank, invisible, quotes or look-alikes. The proofs take those
   lists as given. The look-alikes are common ones and not all of Unicode's, and don't include `0`
   and `O`, or `1` and `l`.
+- Which pairs of names differ by a slip. The proofs show that no such pair is missed or made up, but
+  take the definition as given. It's tried on every letter that has a case in Unicode.
 - Turning the command line into options, and a finding into words (src/report.stet). That includes
   the count in "No conflict", and which complaint a badly formed line gets.
 - When the command exits with 2 or 3, and its speed.

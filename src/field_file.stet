@@ -13,6 +13,7 @@ import ./field_format {
 import ./look_alikes { are_alike }
 import ./notebook { LabelInUse, Notebook, UnknownLabel }
 import ./observation { Observation, Relation }
+import ./slips { differ_by_slip }
 import ./spelling
 
 pub type Problem =
@@ -24,6 +25,7 @@ pub type Problem =
   | joined_hash
   | control_character
   | look_alike(name: Text, earlier: Text, earlier_line: Int)
+  | slip(name: Text, earlier: Text, earlier_line: Int)
   | label_in_use(LabelInUse)
   | unknown_label(UnknownLabel)
 
@@ -42,6 +44,9 @@ pub Problem is Shown {
       :control_character => "there's a control character"
       :look_alike(name, earlier, earlier_line) =>
         "\"{name}\" looks like \"{earlier}\" on line {earlier_line}, but has other characters"
+      :slip(name, earlier, earlier_line) =>
+        "\"{name}\" differs from \"{earlier}\" on line {earlier_line} only in case or final "
+          + "punctuation: spell them the same, or rename one if they're two features"
       :label_in_use(reason) => "{reason}"
       :unknown_label(reason) => "{reason}"
     }
@@ -79,6 +84,9 @@ pub fn parse(text: Str) -> Notebook {
 
   // No two labels look alike, and no two features do.
   claim if succeeds { has_no_look_alikes(result.observations) }
+
+  // No two features differ only by a slip of case or a stop at the end, even withdrawn ones.
+  claim if succeeds { has_no_slips(result.observations) }
 
   // A refusal points at a line that's at fault.
   claim if fails bad {
@@ -127,6 +135,11 @@ pub fn parse(text: Str) -> Notebook {
     fail BadLine { number: line_numbers[found.at], problem }
   }
 
+  if find_slip(book.observations) is some(found) {
+    problem = Problem.slip(found.name, found.earlier, line_numbers[found.earlier_at])
+    fail BadLine { number: line_numbers[found.at], problem }
+  }
+
   // These come last, so that a withdrawal can be written above its observation.
   for done, (number, label) in withdrawals {
     invariant every seen: Observation { book.observations.has(seen) == is_stated_in(lines, seen) }
@@ -152,6 +165,10 @@ pub spec fn is_at_fault(lines: [Str], at: Int, problem: Problem) -> Bool {
       and field_format.mentions(lines[at], name)
       and lines.get(number - 1) is some(line)
       and field_format.mentions(line, earlier)
+    :slip(name, earlier, number) => differ_by_slip(earlier, name)
+      and field_format.names_feature(lines[at], name)
+      and lines.get(number - 1) is some(line)
+      and field_format.names_feature(line, earlier)
     else => not is_well_formed(lines[at])
   }
 }
@@ -168,10 +185,21 @@ pub spec fn has_no_look_alikes(observations: [Observation]) -> Bool {
   }
 }
 
-// Two names that look alike, and the positions of the observations that have them.
-type LookAlike { earlier: Text, earlier_at: Size, name: Text, at: Size }
+pub spec fn has_no_slips(observations: [Observation]) -> Bool {
+  every a in observations {
+    every b in observations {
+      not (differ_by_slip(a.subject, b.subject)
+        or differ_by_slip(a.subject, b.object)
+        or differ_by_slip(a.object, b.subject)
+        or differ_by_slip(a.object, b.object))
+    }
+  }
+}
 
-fn find_look_alike(observations: [Observation]) -> LookAlike? {
+// Two spellings of what may be one name, and the positions of the observations that have them.
+type NamePair { earlier: Text, earlier_at: Size, name: Text, at: Size }
+
+fn find_look_alike(observations: [Observation]) -> NamePair? {
   claim if result is some(found) {
     are_alike(found.name, found.earlier)
       and observations.get(found.at) is some(seen)
@@ -184,25 +212,45 @@ fn find_look_alike(observations: [Observation]) -> LookAlike? {
 
   labels = observations.map(seen => seen.label[..])
   if look_alikes.find_pair(labels) is some((i, j)) {
-    return LookAlike { earlier: labels[i], earlier_at: i, name: labels[j], at: j }
+    return NamePair { earlier: labels[i], earlier_at: i, name: labels[j], at: j }
   }
 
-  features = List.filled_by(2 * observations.size, i => {
+  features = features_of(observations)
+  (i, j) = try look_alikes.find_pair(features)
+  NamePair { earlier: features[i], earlier_at: i / 2, name: features[j], at: j / 2 }
+}
+
+fn find_slip(observations: [Observation]) -> NamePair? {
+  claim if result is some(found) {
+    differ_by_slip(found.earlier, found.name)
+      and observations.get(found.at) is some(seen)
+      and field_format.has_feature(seen, found.name)
+      and observations.get(found.earlier_at) is some(other)
+      and field_format.has_feature(other, found.earlier)
+  } else {
+    has_no_slips(observations)
+  }
+
+  features = features_of(observations)
+  (i, j) = try slips.find_pair(features)
+  NamePair { earlier: features[i], earlier_at: i / 2, name: features[j], at: j / 2 }
+}
+
+fn features_of(observations: [Observation]) -> List<Str> {
+  claim result.size == 2 * observations.size
+  claim every at, seen in observations {
+    result[2 * at] == seen.subject and result[2 * at + 1] == seen.object
+  }
+
+  List.filled_by(2 * observations.size, i => {
     if i % 2 == 0 { observations[i / 2].subject[..] } else { observations[i / 2].object[..] }
   })
-
-  prove every at, seen in observations {
-    features[2 * at] == seen.subject and features[2 * at + 1] == seen.object
-  }
-
-  (i, j) = try look_alikes.find_pair(features)
-  LookAlike { earlier: features[i], earlier_at: i / 2, name: features[j], at: j / 2 }
 }
 
 fn parse_line(line: Str) -> Line {
   claim succeeds == is_well_formed(line)
   claim if fails problem {
-    problem is not :label_in_use(_) | :unknown_label(_) | :look_alike(_, _, _)
+    problem is not :label_in_use(_) | :unknown_label(_) | :look_alike(_, _, _) | :slip(_, _, _)
   }
 
   claim if succeeds {

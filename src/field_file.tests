@@ -36,9 +36,11 @@ test "a withdrawal can come before its observation" {
   expect parse("withdraw A\nA: x cuts y").standing().is_empty()
 }
 
-test "an accent can be typed either way, but case matters" {
-  seen = parse("A: gre\u{300}s cuts Gr\u{e8}s").observations[0]
-  expect seen.subject == "gr\u{e8}s" and seen.object == "Gr\u{e8}s"
+test "an accent can be typed either way, and a capital is kept" {
+  seen = parse("A: gre\u{300}s cuts Mol\u{e8}ne").observations[0]
+  expect seen.subject == "gr\u{e8}s" and seen.object == "Mol\u{e8}ne"
+  expect parse("A: gre\u{300}s cuts Gr\u{e8}s") fails bad
+    and bad == BadLine { number: 1, problem: :slip("Gr\u{e8}s", "gr\u{e8}s", 1) }
 }
 
 fn expect_refusal(line: Str, problem: Problem) {

@@ -42,6 +42,14 @@ pub spec fn has_name(seen: Observation, name: Str) -> Bool {
   seen.label == name or seen.subject == name or seen.object == name
 }
 
+pub spec fn names_feature(line: Str, name: Str) -> Bool {
+  any seen: Observation { states(line, seen) and has_feature(seen, name) }
+}
+
+pub spec fn has_feature(seen: Observation, name: Str) -> Bool {
+  seen.subject == name or seen.object == name
+}
+
 // The line is `withdraw LABEL`.
 pub spec fn withdraws(line: Str, label: Str) -> Bool {
   words_of(tidied(line)) is some([keyword, named]) and keyword == "withdraw" and named == label
