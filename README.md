@@ -132,8 +132,9 @@ These hold for every call that returns. An observation *stands* until it's withd
   withdraws its label. In those terms, a conflict is real and smallest, "no conflict" and answers
   are only given if all can be true, "older" and "younger" cite a chain between the features that
   were asked about, and "undetermined" allows both orders.
-- There's no finding unless every line can be read and each `--withdraw` label is in the file, and
-  no answer about a feature that the file doesn't name.
+- There's no finding unless every line can be read, no two of the file's features differ by a slip,
+  and each `--withdraw` label is in the file. There's no answer about a feature that the file doesn't
+  name.
 - If it exits with 0 or 1, other than to show its help, it has printed the report of such a finding
   for the file that was named, and nothing else, and 1 means a conflict. It never changes a file.
 

@@ -5,6 +5,7 @@ import ./field_file { BadLine }
 import ./field_format { is_stated_in, is_well_formed, is_withdrawn_in }
 import ./notebook { Notebook, UnknownLabel }
 import ./observation { Observation }
+import ./slips { differ_by_slip }
 import ./spelling { tidied }
 
 // The file's text, the labels to withdraw besides those that it does, and the question, as typed.
@@ -32,7 +33,7 @@ pub fn Inquiry.outcome(self) -> Outcome fails BadLine | UnknownLabel | UnknownFe
 }
 
 fn Inquiry.notebook(self) -> Notebook {
-  claim if succeeds { @is_held_in(result) and @is_readable() }
+  claim if succeeds { @is_held_in(result) and @is_readable() and @has_no_slips() }
   claim if fails BadLine(bad) { @has_bad_line(bad) }
   claim if fails UnknownLabel(unknown) { @has_unknown_label(unknown.label) }
 
@@ -73,10 +74,11 @@ spec fn Inquiry.is_held_in(self, book: Notebook) -> Bool {
   }) and every label: Text { book.withdrawn.has(label) == @withdraws(label) }
 }
 
-// Nothing that the user wrote was passed over, the outcome lists just the labels that they
-// withdrew, and its finding is right.
+// Nothing that the user wrote was passed over, no slip made two features of one, the outcome lists
+// just the labels that they withdrew, and its finding is right.
 pub spec fn Inquiry.is_settled_by(self, outcome: Outcome) -> Bool {
   @is_readable()
+    and @has_no_slips()
     and @supports(outcome.finding)
     and every label: Text { outcome.withdrawn.has(label) == @withdraws(label) }
 }
@@ -85,6 +87,12 @@ pub spec fn Inquiry.is_settled_by(self, outcome: Outcome) -> Bool {
 spec fn Inquiry.is_readable(self) -> Bool {
   (every line in @text.lines() { is_well_formed(line) })
     and every typed in @withdraw { @has_label(tidied(typed)) }
+}
+
+spec fn Inquiry.has_no_slips(self) -> Bool {
+  every first: Text, second: Text {
+    if @has_feature(first) and @has_feature(second) { not differ_by_slip(first, second) }
+  }
 }
 
 spec fn Inquiry.has_label(self, label: [u8]) -> Bool {
