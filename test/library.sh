@@ -16,6 +16,15 @@ fn main() {
   say_order(book)
   book.withdraw("I1")
   say_order(book)
+
+  // A slip is refused in a field file, but the library's own calls compare names exactly.
+  book.add(Observation("I2", "Sandstone", :encloses, "dike"))
+  say_order(book)
+  _ = strata.parse("S1: Shale overlies chalk\nS2: chalk overlies shale") catch bad {
+    if bad.problem is :slip(name, earlier, line) {
+      Console.print("{name} on line {bad.number}, {earlier} on line {line}")
+    }
+  }
 }
 
 fn say_order(book: Notebook) {
@@ -36,4 +45,7 @@ diff - out <<'END'
 recheck 3
 S1: shale overlies sandstone
 C1: dike cuts shale
+S1: shale overlies sandstone
+C1: dike cuts shale
+shale on line 2, Shale on line 1
 END

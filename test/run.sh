@@ -51,6 +51,13 @@ echo 'X1: cлой0 cuts слой9' >> russian
 expect 2 'strata: line 200001: "cлой0" looks like "слой0" on line 1, but has other characters' 1 \
   check russian
 
+# Nor must the search for slips, in which every one of these names has to be stored.
+sed 's/bed/Bed/g' column > capitals
+expect 0 'No conflict in 200,000 observations.' 1 check capitals
+echo 'X1: bed0, cuts Bed9' >> capitals
+slip='strata: line 200001: "bed0," differs from "Bed0" on line 1 only in case or final punctuation'
+expect 2 "$slip: spell them the same, or rename one if they're two features" 1 check capitals
+
 printf 'S1: gr\350s overlies shale\n' > latin1
 expect 2 "strata: \"latin1\": it isn't UTF-8 text" 1 check latin1
 
