@@ -1,18 +1,13 @@
 # Notes
 
 ## Open questions about the spec
-- **Should a conflict block questions about features that it doesn't touch?** For now it does.
-  Answering from the rest would set the conflicting observations aside, which only the user may do.
 - **Should a slip be caught when it's combined with another style of dash or quote?** For now it
   isn't, so `Bed–3` and `bed-3`, or `'Shale'` and `shale`, are two features. They differ by more
   than a slip, and rule 9 keeps such a file's answer. The same goes for a look-alike letter, which
   the owner has accepted.
-- **Should a comment be refused if it may have swallowed something?** For now it isn't. If files are
-  joined, and the first ends in a comment with no line ending, the second's first observation
-  becomes part of that comment. `bed # 3` is read as `bed`. And in `"dike  # width 6"`, the inch
-  mark closes a quote that was left open, so the comment becomes part of the name.
-- **Should `A` and `A″` be allowed in one file?** For now they're refused, since a double prime looks
-  like a stray quote. `A''` is allowed beside `A`, and so it isn't seen as a look-alike of `A″`.
+- **Should a control character in a comment still be refused?** For now it is, since a lone CR there
+  could hide the observation after it. The owner said that a comment is never refused for what it
+  holds, but also that this stays as built, and that all that was refused still is.
 
 ## Rules that must always hold
 1. When I'm told that one feature is older than another, the observations cited are mine, I haven't
@@ -34,6 +29,8 @@
 ## Other rules that a user would notice
 - A file and a question always give the same answer. Which of several equally small conflicts or
   equally short proofs is shown depends on the order of the observations.
+- A conflict anywhere blocks every question, even about features that it doesn't touch. Answering
+  from the rest would set the conflicting observations aside, which only the user may do.
 - A proof is listed from the older feature to the younger, and a conflict in order around its loop.
 - A feature related to itself, as in `A: dike cuts dike`, is accepted, and is a conflict of one.
 - A feature compared with itself is neither older nor younger, which isn't "undetermined".
@@ -45,10 +42,19 @@
 - A field file is refused if it has a control character other than a tab or a line ending, a mark
   that changes the direction of text, or an unquoted word with a `#` or a double quote of any style
   in it, such as `#3`, `b#note`, `b"` or `“b”`. A quote after a digit marks inches, and is allowed.
+- A comment is never refused for what it says, since people comment out observations on purpose.
+  So it can swallow something unnoticed. If files are joined, and the first ends in a comment with no
+  line ending, the second's first observation becomes part of that comment. `bed # 3` is read as
+  `bed`. And in `"dike  # width 6"`, the inch mark closes a quote that was left open, so the comment
+  becomes part of the name.
 - A field file is also refused if two labels or two features, even withdrawn ones, differ only in a
   Cyrillic or Greek letter that looks Latin, a ligature (`œ` and `oe`), a Roman numeral (`Ⅱ` and
   `II`), a fullwidth or halfwidth form, the style of a dash or a quote, or quotes around the name
   (`「b」` and `b`). `A`, `A'` and `A''` are three names, and `S1` and `S₁` are two.
+- `A` beside `A″` is refused, since a double prime looks like a stray quote. `A''` is allowed beside
+  `A`, and so it isn't seen as a look-alike of `A″`.
+- `S0` and `SO`, or a Greek `Γ` and a Cyrillic `Г`, are two features, as with any misspelling, and
+  can hide a conflict.
 - For slips of case, a run of letters ends at anything that Unicode doesn't call a letter or an
   accent. Letters with no case count, so `砂岩A` beside `砂岩a` is refused.
 - `LÖSS` is a slip for `Löß` or for `Löss`, and `KIR` for the Turkish `kır` or for `kir`. But `Löß`
