@@ -92,9 +92,10 @@ fn main() {
 
 An `AgeOrder` is a snapshot, so build another after changing the notebook.
 
-A million observations take 1 to 4 seconds and about 540 MB. Finding the smallest conflict can still
+A million observations take 1 to 5 seconds and about 540 MB. Finding the smallest conflict can still
 take quadratic time if several mistakes make overlapping conflicts. The slowest case that was tried,
-with 10 mistakes among 120,000 observations, took 9 seconds.
+with 10 mistakes among 120,000 observations, took 9 seconds. So can the search for slips, among
+names that differ only in `ı` and `i`, or `ß` and `ss`: 2,000 such forms of one name took 4 seconds.
 
 ## What's proved
 
