@@ -1,19 +1,15 @@
 # Notes
 
 ## Open questions about the spec
-- **Should a slip be caught when it's combined with another style of dash or quote?** For now it
-  isn't, so `Bed–3` and `bed-3`, or `'Shale'` and `shale`, are two features. They differ by more
-  than a slip, and rule 9 keeps such a file's answer. The same goes for a look-alike letter, which
-  the owner has accepted.
-- **Should a control character in a comment still be refused?** For now it is, since a lone CR there
-  could hide the observation after it. The owner said that a comment is never refused for what it
-  holds, but also that this stays as built, and that all that was refused still is.
+None.
 
 ## Rules that must always hold
+An observation is a *tie*, which says that two features are the same age, or else a *contact*.
+
 1. When I'm told that one feature is older than another, the observations cited are mine, I haven't
    withdrawn them, and they prove it.
-2. I'm told "undetermined" exactly when my observations don't put the two features in order, so that
-   either one could be the older.
+2. I'm told "undetermined" exactly when my observations neither put the two features in order nor
+   tie them together, so that either one could be the older.
 3. If my observations can't all be true, I'm told so, and I'm given no ages.
 4. The set that I'm asked to recheck really contradicts itself, and no smaller set does.
 5. Every observation counts until I withdraw it. Withdrawing one removes only that one, and any
@@ -25,15 +21,25 @@
    semicolon at the end of a name, never turns one of my features into two without my being told.
 9. The search for those slips changes nothing for a file that has no such pair of names. Two
    spellings are never merged, and neither is corrected.
+10. When there's no conflict, I'm told that two different features are the same age exactly when my
+    standing ties join them, and the ties cited prove it.
+11. An order is cited with a tie only if contacts alone don't prove it.
 
 ## Other rules that a user would notice
 - A file and a question always give the same answer. Which of several equally small conflicts or
   equally short proofs is shown depends on the order of the observations.
 - A conflict anywhere blocks every question, even about features that it doesn't touch. Answering
   from the rest would set the conflicting observations aside, which only the user may do.
-- A proof is listed from the older feature to the younger, and a conflict in order around its loop.
-- A feature related to itself, as in `A: dike cuts dike`, is accepted, and is a conflict of one.
-- A feature compared with itself is neither older nor younger, which isn't "undetermined".
+- A proof of an order is listed from the older feature to the younger, with each tie in its place.
+  It's a shortest chain of contacts if there's one, and otherwise has the fewest observations.
+- "The same age" cites a shortest chain of ties, from the first feature asked about to the second.
+- A conflict is listed in order around its loop, from older to younger. If it has ties, it starts
+  with the one that comes first in the file, or was added to the notebook first.
+- A tie is cited as it was written, whichever way a chain crosses it.
+- Ties alone never conflict, even in a ring, repeated, or from a feature to itself.
+- A contact of a feature with itself, as in `A: dike cuts dike`, is accepted, and is a conflict of one.
+- A feature compared with itself is neither older nor younger, even if it's tied to itself. That
+  isn't "undetermined" or "the same age".
 - A feature whose observations are all withdrawn is still known, and is undetermined.
 - A withdrawn label stays in use. Withdrawing it again does nothing, and an unknown one is an error.
 - In a field file and on the command line, names and labels that differ only in spacing, in how an
@@ -42,7 +48,8 @@
 - A field file is refused if it has a control character other than a tab or a line ending, a mark
   that changes the direction of text, or an unquoted word with a `#` or a double quote of any style
   in it, such as `#3`, `b#note`, `b"` or `“b”`. A quote after a digit marks inches, and is allowed.
-- A comment is never refused for what it says, since people comment out observations on purpose.
+- A control character is refused even in a comment, where a lone CR could hide the next observation.
+- A comment is never refused for its words, since people comment out observations on purpose.
   So it can swallow something unnoticed. If files are joined, and the first ends in a comment with no
   line ending, the second's first observation becomes part of that comment. `bed # 3` is read as
   `bed`. And in `"dike  # width 6"`, the inch mark closes a quote that was left open, so the comment
@@ -62,3 +69,5 @@
   drop their accent and the word that has it.
 - At the end of a name, East Asian, Arabic, Armenian, Devanagari and Ethiopic full stops, commas and
   semicolons count as slips too, and so does a space before one, as in `"craie ;"` beside `craie`.
+- A slip isn't caught if it's combined with a look-alike letter, or another style of dash or quote.
+  So `Bed–3` and `bed-3`, or `'Shale'` and `shale`, are two features.
