@@ -232,7 +232,7 @@ fn number_features(observations: [Observation]) -> Map<Text, Size> {
 }
 
 fn link_of(seen: Observation, numbers: Map<Text, Size>) -> Link {
-  Link { older: numbers[seen.older()], younger: numbers[seen.younger()] }
+  Link { older: numbers[seen.older()], younger: numbers[seen.younger()], is_tie: false }
 }
 
 fn cite(observations: [Observation], chain: [Size]) -> List<Observation> {

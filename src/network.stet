@@ -1,10 +1,24 @@
-// The searches, on features and links that are numbered from 0. A link says that one feature is
-// older than another, and a chain is a list of the numbers of links that join end to end.
+// The searches, on features and links that are numbered from 0. A link is a contact, which says
+// that one feature is older than another, or a tie. A chain is a list of the numbers of links that
+// join end to end.
 part proofs/network
 
-import ./ranking
+import ./ranking { ties_are_level }
 
-pub data Link { older: Size, younger: Size }
+// A tie's ends are the same age, but its link still only leads from `older` to `younger`. It takes
+// a second link to cross it the other way.
+pub data Link { older: Size, younger: Size, is_tie: Bool }
+
+// Which ties a search may cross. It may cross any contact.
+pub type Ties = every_tie | no_ties | not_from(feature: Size)
+
+pub fn Ties.allow(self, link: Link) -> Bool {
+  not link.is_tie or match self {
+    :every_tie => true
+    :no_ties => false
+    :not_from(feature) => link.older != feature
+  }
+}
 
 pub type Network {
   pub readonly feature_count: Size,
@@ -18,8 +32,7 @@ pub type Network {
     link.older < @feature_count and link.younger < @feature_count
   }
   claim lists_links(@leaving, @links)
-  // A proof can always suppose one more link.
-  claim @links.size < Size.max_items()
+  claim ties_are_level(@links, @ranks)
 
 pub spec fn is_chain(links: [Link], chain: [Size], from: Int, to: Int) -> Bool {
   chain.size > 0
@@ -29,10 +42,16 @@ pub spec fn is_chain(links: [Link], chain: [Size], from: Int, to: Int) -> Bool {
     and every i in 1..chain.size { links[chain[i - 1]].younger == links[chain[i]].older }
 }
 
+// A chain that comes back to its start, and isn't only ties.
 pub spec fn is_loop(links: [Link], chain: [Size]) -> Bool {
   chain.size > 0
     and chain[0] < links.size
     and is_chain(links, chain, links[chain[0]].older, links[chain[0]].older)
+    and any number in chain { not links[number].is_tie }
+}
+
+pub spec fn keeps_to(links: [Link], chain: [Size], ties: Ties) -> Bool {
+  every number in chain { number < links.size and ties.allow(links[number]) }
 }
 
 pub fn Network.new(feature_count: Size, take links: List<Link>) -> Network {
@@ -48,8 +67,9 @@ pub fn Network.new(feature_count: Size, take links: List<Link>) -> Network {
 
 // Returns a loop with the fewest links, if there's any.
 //
-// Every loop has a feature of the highest rank, so a search from each feature can leave out those
-// that outrank it. Most searches then end at once, and where there's no loop, they all do.
+// Tied features share a rank, so every loop leaves its highest rank by a contact. A search from
+// each feature can therefore start with a contact, and leave out the features that outrank it. Most
+// searches then end at once, and where there's no loop, they all do.
 pub fn Network.shortest_loop(self) -> List<Size>? {
   claim if result is some(chain) { is_loop(@links, chain) }
   claim every other: List<Size> {
@@ -66,7 +86,8 @@ pub fn Network.shortest_loop(self) -> List<Size>? {
     }
 
     max_links = if shortest is some(chain) { chain.size - 1 } else { Int.max_value() }
-    if @search(feature, feature, Limits { max_links, max_rank }) is some(chain) { shortest = chain }
+    limits = Limits { ties: :not_from(feature), max_links, max_rank }
+    if @search(feature, feature, limits) is some(chain) { shortest = chain }
   }
 
   prove every other: List<Size> {
@@ -80,18 +101,27 @@ pub fn Network.shortest_loop(self) -> List<Size>? {
 
 // Returns a chain with the fewest links, if there's any. It has at least one, even if `from` is
 // `to`.
-pub fn Network.shortest_chain(self, from: Size, to: Size) -> List<Size>? {
+pub fn Network.shortest_chain(self, from: Size, to: Size, ties: Ties = :every_tie) -> List<Size>? {
   require from < @feature_count
-  claim if result is some(chain) { is_chain(@links, chain, from, to) }
-  claim every other: List<Size> {
-    if is_chain(@links, other, from, to) { result is some(chain) and chain.size <= other.size }
+  claim if result is some(chain) {
+    is_chain(@links, chain, from, to) and keeps_to(@links, chain, ties)
   }
 
-  @search(from, to, Limits {})
+  claim every other: List<Size> {
+    if is_chain(@links, other, from, to) and keeps_to(@links, other, ties) {
+      result is some(chain) and chain.size <= other.size
+    }
+  }
+
+  @search(from, to, Limits { ties })
 }
 
-// How far a search may go, and the highest rank that it may pass through.
-type Limits { max_links: Int = Int.max_value(), max_rank: Int = Int.max_value() }
+// What a search may cross, how far it may go, and the highest rank that it may pass through.
+type Limits { ties: Ties, max_links: Int = Int.max_value(), max_rank: Int = Int.max_value() }
+
+fn Limits.admit(self, link: Link, ranks: [Size]) -> Bool {
+  ranks[link.younger] <= @max_rank and @ties.allow(link)
+}
 
 // How many links it took a search to reach a feature, and the last of them. The start has none.
 type Arrival { depth: Size, link: Size? }
@@ -100,13 +130,15 @@ type Arrival { depth: Size, link: Size? }
 fn Network.search(self, from: Size, to: Size, limits: Limits) -> List<Size>? {
   require from < @feature_count
   claim if result is some(chain) {
-    is_chain(@links, chain, from, to) and chain.size <= limits.max_links
+    is_chain(@links, chain, from, to)
+      and keeps_to(@links, chain, limits.ties)
+      and chain.size <= limits.max_links
   }
 
   claim every other: List<Size> {
     if is_chain(@links, other, from, to)
         and other.size <= limits.max_links
-        and stays_within(@links, @ranks, other, limits.max_rank) {
+        and stays_within(@links, @ranks, other, limits) {
       result is some(chain) and chain.size <= other.size
     }
   }
@@ -115,35 +147,41 @@ fn Network.search(self, from: Size, to: Size, limits: Limits) -> List<Size>? {
   arrivals[from] = Arrival { depth, link: none }
   while depth < limits.max_links and not frontier.is_empty() {
     invariant leads_back(@links, arrivals, from)
+    invariant arrives_by(@links, limits.ties, arrivals)
     invariant is_frontier(arrivals, frontier, depth)
     invariant every feature in frontier { feature < @feature_count }
-    invariant is_explored(@links, @ranks, limits.max_rank, arrivals, depth, to)
+    invariant is_explored(@links, @ranks, limits, arrivals, depth, to)
 
-    if @link_between(frontier, to) is some(last) {
-      proof no_chain_within(@links, @ranks, limits.max_rank, arrivals, depth, from, to)
+    if @link_between(frontier, to, limits.ties) is some(last) {
+      proof no_chain_within(@links, @ranks, limits, arrivals, depth, from, to)
       return @trace_back(arrivals, from, last)
     }
 
-    frontier = @spread(edit arrivals, frontier, depth, limits.max_rank)
+    frontier = @spread(edit arrivals, frontier, depth, limits)
     depth += 1
   }
 
-  proof no_chain_within(@links, @ranks, limits.max_rank, arrivals, depth, from, to)
+  proof no_chain_within(@links, @ranks, limits, arrivals, depth, from, to)
   none
 }
 
-fn Network.link_between(self, features: [Size], to: Size) -> Size? {
+fn Network.link_between(self, features: [Size], to: Size, ties: Ties) -> Size? {
   claim if result is some(number) {
-    number < @links.size and features.has(@links[number].older) and @links[number].younger == to
+    number < @links.size
+      and features.has(@links[number].older)
+      and @links[number].younger == to
+      and ties.allow(@links[number])
   }
 
   claim if result is none {
-    every link in @links { not (features.has(link.older) and link.younger == to) }
+    every link in @links {
+      not (features.has(link.older) and link.younger == to and ties.allow(link))
+    }
   }
 
   for feature in features {
     for number in @leaving[feature] {
-      if @links[number].younger == to { return number }
+      if @links[number].younger == to and ties.allow(@links[number]) { return number }
     }
   }
 
@@ -156,33 +194,31 @@ fn Network.spread(
   edit arrivals: Map<Size, Arrival>,
   frontier: [Size],
   depth: Size,
-  max_rank: Int,
+  limits: Limits,
 ) -> List<Size> {
-  claim has_grown(@links, old arrivals, arrivals, frontier, result, depth)
+  claim has_grown(@links, limits.ties, old arrivals, arrivals, frontier, result, depth)
   claim every link in @links {
-    if frontier.has(link.older) {
-      arrivals.has(link.younger) or @ranks[link.younger] > max_rank
-    }
+    if frontier.has(link.older) and limits.admit(link, @ranks) { arrivals.has(link.younger) }
   }
 
   var next = List<Size>()
   for at, feature in frontier {
     invariant every link in @links {
-      if frontier[..at].has(link.older) {
-        arrivals.has(link.younger) or @ranks[link.younger] > max_rank
+      if frontier[..at].has(link.older) and limits.admit(link, @ranks) {
+        arrivals.has(link.younger)
       }
     }
 
     for done, number in @leaving[feature] {
-      invariant has_grown(@links, old arrivals, arrivals, frontier, next, depth)
+      invariant has_grown(@links, limits.ties, old arrivals, arrivals, frontier, next, depth)
 
       invariant every i in 0..done {
-        reached = @links[@leaving[feature][i]].younger
-        arrivals.has(reached) or @ranks[reached] > max_rank
+        link = @links[@leaving[feature][i]]
+        if limits.admit(link, @ranks) { arrivals.has(link.younger) }
       }
 
       younger = @links[number].younger
-      if @ranks[younger] > max_rank or arrivals.has(younger) { continue }
+      if not limits.admit(@links[number], @ranks) or arrivals.has(younger) { continue }
       arrivals[younger] = Arrival { depth: depth + 1, link: number }
       next.push(younger)
     }
@@ -197,11 +233,13 @@ fn Network.trace_back(self, arrivals: Map<Size, Arrival>, from: Size, last: Size
   proved require last < @links.size and arrivals.has(@links[last].older)
   claim is_chain(@links, result, from, @links[last].younger)
   claim result.size == arrivals[@links[last].older].depth + 1
+  claim every number in result { number == last or is_arrival(arrivals, number) }
 
   depth = arrivals[@links[last].older].depth
   var chain = List.filled(depth + 1, last)
   for at in reverse 0..depth {
     invariant every number in chain { number < @links.size }
+    invariant every number in chain { number == last or is_arrival(arrivals, number) }
     invariant arrivals.get(@links[chain[at]].older) is some(arrival) and arrival.depth == at
     invariant every i in at + 1..chain.size {
       @links[chain[i - 1]].younger == @links[chain[i]].older

@@ -1,7 +1,14 @@
 import random
 
-fn network_of(feature_count: Size, pairs: [(Size, Size)]) -> Network {
-  Network(feature_count, pairs.map(((older, younger)) => Link { older, younger }))
+// The contacts are numbered first, and then each tie, forward and back.
+fn network_of(feature_count: Size, pairs: [(Size, Size)], ties: [(Size, Size)] = []) -> Network {
+  var links = pairs.map(((older, younger)) => Link { older, younger, is_tie: false })
+  for (first, second) in ties {
+    links.push(Link { older: first, younger: second, is_tie: true })
+    links.push(Link { older: second, younger: first, is_tie: true })
+  }
+
+  Network(feature_count, links)
 }
 
 test "a chain follows links from older to younger, and takes a shortcut" {
@@ -32,6 +39,28 @@ test "the shortest loop is found, whether it comes before, after or inside a lon
   expect network_of(4, long + [(2, 2)]).shortest_loop() == [4]
 }
 
+test "a chain crosses a tie either way, unless ties are ruled out" {
+  network = network_of(4, [(0, 1), (1, 2), (2, 3)], ties: [(3, 1)])
+  expect network.shortest_chain(0, 3) == [0, 4]
+  expect network.shortest_chain(3, 2) == [3, 1]
+  expect network.shortest_chain(0, 3, :no_ties) == [0, 1, 2]
+  expect network.shortest_chain(3, 2, :no_ties) is none
+}
+
+test "ties alone aren't a loop, and don't hide a longer one" {
+  ring: List<(Size, Size)> = [(0, 1), (1, 2), (2, 0), (0, 0), (1, 0)]
+  expect network_of(3, [], ties: ring).shortest_loop() is none
+  expect network_of(5, [(0, 3), (3, 4), (4, 2)], ties: ring).shortest_loop()?.sorted()
+    == [0, 1, 2, 7]
+}
+
+test "a tie counts toward the size of a loop, as a contact does" {
+  ties: List<(Size, Size)> = [(1, 2), (2, 3), (3, 0)]
+  expect network_of(4, [(0, 1)], ties).shortest_loop() == [0, 1, 3, 5]
+  expect network_of(7, [(0, 1), (4, 5), (5, 6), (6, 4)], ties).shortest_loop()?.sorted()
+    == [1, 2, 3]
+}
+
 type Feature = Size where it < 8
 
 // The speed of `shortest_loop` rests on this. A network this small has too few peaks to lift any.
@@ -39,6 +68,21 @@ test "a link only leads to a lower rank if it's part of a loop" (pairs: List<(Fe
   network = network_of(8, pairs.map(((older, younger)) => (Size(older), Size(younger))))
   for link in network.links {
     if network.ranks[link.younger] <= network.ranks[link.older] {
+      expect network.shortest_chain(link.younger, link.older) is not none
+    }
+  }
+}
+
+type Pairs = List<(Feature, Feature)>
+
+fn widened(pairs: Pairs) -> List<(Size, Size)> { pairs.map(((a, b)) => (Size(a), Size(b))) }
+
+test "with ties too, only a contact in a loop starts a long search" (pairs: Pairs, ties: Pairs) {
+  network = network_of(8, widened(pairs), widened(ties))
+  for link in network.links {
+    if link.is_tie {
+      expect network.ranks[link.younger] == network.ranks[link.older]
+    } else if network.ranks[link.younger] <= network.ranks[link.older] {
       expect network.shortest_chain(link.younger, link.older) is not none
     }
   }

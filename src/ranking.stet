@@ -1,6 +1,7 @@
 // Ranks the features for `Network.shortest_loop`, whose search from a feature ends at once unless
-// the feature is a *peak*, with a link to a lower rank. Any ranks would give right answers, but
-// it's only fast if there are few peaks, or the loops are short.
+// the feature is a *peak*, with a contact that leads to no higher rank. Any ranks that put tied
+// features level would give right answers, but it's only fast if there are few peaks, or the loops
+// are short.
 import graph
 import ./network { Link }
 
@@ -8,12 +9,39 @@ import ./network { Link }
 const few_peaks = 8
 const max_rounds = 32
 
+pub spec fn ties_are_level(links: [Link], ranks: [Size]) -> Bool {
+  every link in links {
+    if link.is_tie { ranks.get(link.older) == ranks.get(link.younger) }
+  }
+}
+
+// Features that ties join are ranked as one, with the first of them standing for the rest.
+pub fn rank_features(feature_count: Size, links: [Link]) -> List<Size> {
+  require every link in links { link.older < feature_count and link.younger < feature_count }
+  claim result.size == feature_count and ties_are_level(links, result)
+
+  var tied = graph.UnionFind.new()
+  for link in links {
+    if link.is_tie { _ = tied.union(link.older, link.younger) }
+  }
+
+  firsts = tied.labels(feature_count)
+  var contacts = links.filter(link => not link.is_tie)
+  for edit link in contacts {
+    link.older = firsts[link.older]
+    link.younger = firsts[link.younger]
+  }
+
+  ranks = rank_by_contacts(feature_count, contacts)
+  firsts.map(first => ranks[first])
+}
+
 // One mistake can close thousands of loops, and depth-first order may give each its own peak. So
 // this lifts a feature that many of them pass through above all the others, and ranks those again.
-pub fn rank_features(feature_count: Size, links: [Link]) -> List<Size> {
-  claim result.size == feature_count and links.size < Size.max_items()
+fn rank_by_contacts(feature_count: Size, take contacts: List<Link>) -> List<Size> {
+  claim result.size == feature_count
 
-  var ranks = depth_first_ranks(feature_count, links), rest = copy links, lifted = List<Size>()
+  var ranks = depth_first_ranks(feature_count, contacts), rest = contacts, lifted = List<Size>()
   for _ in 0..max_rounds {
     downward = rest.filter(link => ranks[link.younger] < ranks[link.older])
     if Set.of(downward.map(link => link.older)).size <= few_peaks { break }
@@ -31,7 +59,7 @@ pub fn rank_features(feature_count: Size, links: [Link]) -> List<Size> {
 
 // In depth-first postorder, a link only leads to a lower rank if it's part of a loop.
 fn depth_first_ranks(feature_count: Size, links: [Link]) -> List<Size> {
-  claim result.size == feature_count and links.size < Size.max_items()
+  claim result.size == feature_count
 
   edges = links.map(link => (Int(link.younger), Int(link.older)))
   to_older = graph.Graph.from_edges(feature_count, edges) else panic("over 2^30 features or links")

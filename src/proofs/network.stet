@@ -26,6 +26,17 @@ spec fn leads_back(links: [Link], arrivals: Map<Size, Arrival>, from: Size) -> B
   }
 }
 
+spec fn is_arrival(arrivals: Map<Size, Arrival>, number: Size) -> Bool {
+  any _, arrival in arrivals { arrival.link == number }
+}
+
+// No feature was reached by a tie that isn't allowed.
+spec fn arrives_by(links: [Link], ties: Ties, arrivals: Map<Size, Arrival>) -> Bool {
+  every _, arrival in arrivals {
+    if arrival.link is some(number) { number < links.size and ties.allow(links[number]) }
+  }
+}
+
 // The frontier has exactly the features at this depth, and none is deeper.
 spec fn is_frontier(arrivals: Map<Size, Arrival>, frontier: [Size], depth: Int) -> Bool {
   (every feature in frontier {
@@ -36,6 +47,7 @@ spec fn is_frontier(arrivals: Map<Size, Arrival>, frontier: [Size], depth: Int) 
 // `after` is `before` and the features in `added`, each reached by a link out of the frontier.
 spec fn has_grown(
   links: [Link],
+  ties: Ties,
   before: Map<Size, Arrival>,
   after: Map<Size, Arrival>,
   frontier: [Size],
@@ -51,6 +63,7 @@ spec fn has_grown(
         and number < links.size
         and links[number].younger == feature
         and frontier.has(links[number].older)
+        and ties.allow(links[number])
     }
 }
 
@@ -58,26 +71,30 @@ spec fn is_within(ranks: [Size], feature: Size, max_rank: Int) -> Bool {
   feature < ranks.size and ranks[feature] <= max_rank
 }
 
-spec fn stays_within(links: [Link], ranks: [Size], chain: [Size], max_rank: Int) -> Bool {
+spec fn stays_below(links: [Link], ranks: [Size], chain: [Size], max_rank: Int) -> Bool {
   every number in chain {
     number < links.size and is_within(ranks, links[number].older, max_rank)
   }
 }
 
-// Each link out of a feature that's nearer than `depth` has been followed, unless it led above
-// `max_rank`, and none led to `to`.
+spec fn stays_within(links: [Link], ranks: [Size], chain: [Size], limits: Limits) -> Bool {
+  keeps_to(links, chain, limits.ties) and stays_below(links, ranks, chain, limits.max_rank)
+}
+
+// Each allowed link out of a feature that's nearer than `depth` has been followed, unless it led
+// above `max_rank`, and none led to `to`.
 spec fn is_explored(
   links: [Link],
   ranks: [Size],
-  max_rank: Int,
+  limits: Limits,
   arrivals: Map<Size, Arrival>,
   depth: Int,
   to: Int,
 ) -> Bool {
   every link in links {
-    if arrivals.get(link.older) is some(older) and older.depth < depth {
+    if arrivals.get(link.older) is some(older) and older.depth < depth and limits.ties.allow(link) {
       link.younger != to
-        and if is_within(ranks, link.younger, max_rank) {
+        and if is_within(ranks, link.younger, limits.max_rank) {
           arrivals.get(link.younger) is some(younger) and younger.depth <= older.depth + 1
         }
     }
@@ -88,7 +105,7 @@ spec fn is_explored(
 proof fn no_chain_within(
   links: [Link],
   ranks: [Size],
-  max_rank: Int,
+  limits: Limits,
   arrivals: Map<Size, Arrival>,
   depth: Int,
   from: Size,
@@ -96,19 +113,19 @@ proof fn no_chain_within(
 ) {
   require depth >= 0
   require arrivals.get(from) is some(start) and start.depth == 0
-  require is_explored(links, ranks, max_rank, arrivals, depth, to)
+  require is_explored(links, ranks, limits, arrivals, depth, to)
   claim every chain: List<Size> {
-    if is_chain(links, chain, from, to) and stays_within(links, ranks, chain, max_rank) {
+    if is_chain(links, chain, from, to) and stays_within(links, ranks, chain, limits) {
       chain.size > depth and any _, arrival in arrivals { arrival.depth >= depth }
     }
   }
 
   prove every chain: List<Size> {
-    if is_chain(links, chain, from, to) and stays_within(links, ranks, chain, max_rank) {
+    if is_chain(links, chain, from, to) and stays_within(links, ranks, chain, limits) {
       chain.size > depth and any _, arrival in arrivals { arrival.depth >= depth }
     }
   } by {
-    reaches_link(links, ranks, max_rank, arrivals, depth, chain, from, to, chain.size - 1)
+    reaches_link(links, ranks, limits, arrivals, depth, chain, from, to, chain.size - 1)
   }
 }
 
@@ -116,7 +133,7 @@ proof fn no_chain_within(
 proof fn reaches_link(
   links: [Link],
   ranks: [Size],
-  max_rank: Int,
+  limits: Limits,
   arrivals: Map<Size, Arrival>,
   depth: Int,
   chain: [Size],
@@ -125,23 +142,24 @@ proof fn reaches_link(
   at: Int,
 ) {
   require is_chain(links, chain, from, to) and 0 <= at < chain.size
-  require stays_within(links, ranks, chain, max_rank)
+  require stays_within(links, ranks, chain, limits)
   require arrivals.get(from) is some(start) and start.depth == 0
-  require is_explored(links, ranks, max_rank, arrivals, depth, to)
+  require is_explored(links, ranks, limits, arrivals, depth, to)
   decreases at
   claim (arrivals.get(links[chain[at]].older) is some(arrival) and arrival.depth <= at)
     or (at >= depth and any _, arrival in arrivals { arrival.depth >= depth })
 
   if at > 0 {
-    reaches_link(links, ranks, max_rank, arrivals, depth, chain, from, to, at - 1)
+    reaches_link(links, ranks, limits, arrivals, depth, chain, from, to, at - 1)
   }
 }
 
-// A loop in which no feature outranks the first.
+// A loop in which no feature outranks the first, and no tie leads out of it.
 spec fn starts_at_peak(links: [Link], ranks: [Size], chain: [Size]) -> Bool {
   is_loop(links, chain)
     and links[chain[0]].older < ranks.size
-    and stays_within(links, ranks, chain, ranks[links[chain[0]].older])
+    and stays_below(links, ranks, chain, ranks[links[chain[0]].older])
+    and keeps_to(links, chain, :not_from(links[chain[0]].older))
 }
 
 // The position in a chain of the feature with the highest rank.
@@ -149,7 +167,7 @@ spec fn peak(links: [Link], ranks: [Size], chain: [Size]) -> Int {
   require chain.size > 0
   require every number in chain { number < links.size and links[number].older < ranks.size }
   claim 0 <= result < chain.size
-  claim stays_within(links, ranks, chain, ranks[links[chain[result]].older])
+  claim stays_below(links, ranks, chain, ranks[links[chain[result]].older])
 
   last = chain.size - 1
   if last == 0 { return 0 }
