@@ -1,14 +1,16 @@
 // The order of age that a notebook's observations give, or the conflict that rules one out.
 part proofs/age_order
 
-import ./evidence { History, allows_order, can_all_be_true, is_chain, is_drawn_from, is_loop }
+import ./evidence {
+  History, allows_order, can_all_be_true, has_contact, is_chain, is_drawn_from, is_loop,
+}
 import ./network { Link, Network }
 import ./notebook { Notebook }
 import ./observation { Observation }
 
 // A snapshot, so build another after adding or withdrawing an observation.
 pub type AgeOrder {
-  // Those that stood when it was built. Each is the link that has the same position.
+  // Those that stood when it was built. Each contact has a link, and each tie has one each way.
   pub readonly observations: List<Observation>,
   numbers: Map<Text, Size>,
   links: Network,
@@ -17,8 +19,8 @@ pub type AgeOrder {
   claim mirrors(@observations, @numbers, @links.links)
   claim can_all_be_true(@observations)
 
-// Observations that can't all be true. Each one's younger feature is the next one's older feature,
-// and the last leads back to the first.
+// Observations that can't all be true. They run around a loop from older to younger, crossing each
+// tie in either direction, and the last leads back to the first.
 pub data Conflict { observations: List<Observation> }
 
 pub Conflict is Shown {
@@ -27,11 +29,12 @@ pub Conflict is Shown {
   }
 }
 
-// How the first feature's age compares with the second's. The observations that prove it run from
-// the older of the two to the younger.
+// How the first feature's age compares with the second's. The observations that prove an order run
+// from the older of the two to the younger. The ties that prove the same age run from the first.
 pub type Answer =
   | older(List<Observation>)
   | younger(List<Observation>)
+  | same_age(List<Observation>)
   | undetermined
   | same_feature
 
@@ -78,7 +81,7 @@ pub fn AgeOrder.new(notebook: Notebook) -> AgeOrder fails Conflict {
 
   observations = notebook.standing()
   numbers = number_features(notebook.observations)
-  links = Network(numbers.size, observations.map(seen => link_of(seen, numbers)))
+  links = Network(numbers.size, links_of(observations, numbers))
   prove mirrors(observations, numbers, links.links)
   found = links.shortest_loop()
   prove every other: List<Observation> {
@@ -98,7 +101,7 @@ pub fn AgeOrder.new(notebook: Notebook) -> AgeOrder fails Conflict {
   }
 
   if found is some(chain) {
-    cited = cite(observations, chain)
+    cited = cite(observations, links.links, chain)
     proof links_have_chain(
       observations,
       numbers,
@@ -123,23 +126,30 @@ pub fn AgeOrder.compare(self, first: Str, second: Str) -> Answer fails UnknownFe
   claim succeeds == (@has_feature(first) and @has_feature(second))
   claim if succeeds {
     match result {
-      :older(cited) => @is_best_proof(cited, first, second)
-      :younger(cited) => @is_best_proof(cited, second, first)
+      :older(cited) => has_contact(cited) and @is_best_proof(cited, first, second)
+      :younger(cited) => has_contact(cited) and @is_best_proof(cited, second, first)
+      :same_age(cited) => not has_contact(cited) and @is_best_proof(cited, first, second)
       :undetermined =>
         first != second and @has_no_chain(first, second) and @has_no_chain(second, first)
       :same_feature => first == second
     }
   }
 
-  // Nobody is given an order that could be wrong while the observations cited are right.
+  // Nobody is given an answer that could be wrong while the observations cited are right.
   claim every history: History {
     if succeeds {
       match result {
         :older(cited) => if history.fits(cited) { history.age(first) > history.age(second) }
         :younger(cited) => if history.fits(cited) { history.age(first) < history.age(second) }
+        :same_age(cited) => if history.fits(cited) { history.age(first) == history.age(second) }
         :undetermined | :same_feature => true
       }
     }
+  }
+
+  // Two features are the same age exactly when ties join them, and nothing else makes them so.
+  claim if succeeds {
+    (result is :same_age(_)) == (first != second and @are_tied(first, second))
   }
 
   // It's undetermined exactly when the observations allow both orders.
@@ -151,7 +161,12 @@ pub fn AgeOrder.compare(self, first: Str, second: Str) -> Answer fails UnknownFe
   if not @has_feature(first) { fail UnknownFeature { name: first } }
   if not @has_feature(second) { fail UnknownFeature { name: second } }
   if first == second { return :same_feature }
-  if @chain_between(first, second) is some(cited) { return :older(cited) }
+
+  // There's no conflict, so if ties join two features, no chain between them has a contact.
+  if @chain_between(first, second) is some(cited) {
+    return if cited.all(seen => seen.is_tie()) { :same_age(cited) } else { :older(cited) }
+  }
+
   if @chain_between(second, first) is some(cited) { return :younger(cited) }
 
   // With no chain either way, neither order is ruled out.
@@ -169,6 +184,12 @@ pub spec fn AgeOrder.is_best_proof(self, cited: [Observation], older: Str, young
         cited.size <= other.size
       }
     }
+}
+
+pub spec fn AgeOrder.are_tied(self, first: Str, second: Str) -> Bool {
+  any ties: List<Observation> {
+    is_drawn_from(ties, @observations) and is_chain(ties, first, second) and not has_contact(ties)
+  }
 }
 
 pub spec fn AgeOrder.has_no_chain(self, older: Str, younger: Str) -> Bool {
@@ -201,7 +222,7 @@ fn AgeOrder.chain_between(self, older: Str, younger: Str) -> List<Observation>? 
   }
 
   chain = try found
-  cited = cite(@observations, chain)
+  cited = cite(@observations, @links.links, chain)
   proof links_have_chain(@observations, @numbers, @links.links, chain, cited, older, younger)
   prove every history: History {
     if history.fits(cited) { history.age(older) > history.age(younger) }
@@ -224,17 +245,27 @@ fn number_features(observations: [Observation]) -> Map<Text, Size> {
   for at, seen in observations {
     invariant every name: Text { numbers.has(name) == is_named_in(name, observations[..at]) }
 
-    _ = numbers.get_or_insert(seen.older(), numbers.size)
-    _ = numbers.get_or_insert(seen.younger(), numbers.size)
+    _ = numbers.get_or_insert(seen.object, numbers.size)
+    _ = numbers.get_or_insert(seen.subject, numbers.size)
   }
 
   numbers
 }
 
-fn link_of(seen: Observation, numbers: Map<Text, Size>) -> Link {
-  Link { older: numbers[seen.older()], younger: numbers[seen.younger()], is_tie: false }
+fn links_of(observations: [Observation], numbers: Map<Text, Size>) -> List<Link> {
+  var links = List<Link>()
+  links.reserve(observations.size)
+  for source, seen in observations {
+    (older, younger, is_tie) = (numbers[seen.object], numbers[seen.subject], seen.is_tie())
+    links.push(Link { older, younger, is_tie, source })
+    if is_tie {
+      links.push(Link { older: younger, younger: older, is_tie, source })
+    }
+  }
+
+  links
 }
 
-fn cite(observations: [Observation], chain: [Size]) -> List<Observation> {
-  chain.map(number => observations[number])
+fn cite(observations: [Observation], links: [Link], chain: [Size]) -> List<Observation> {
+  chain.map(number => observations[links[number].source])
 }

@@ -66,6 +66,7 @@ fn ask(book: Notebook, first: Str, second: Str) -> Text {
   match AgeOrder(book).compare(first, second) {
     :older(cited) => "older by {labels(cited)}"
     :younger(cited) => "younger by {labels(cited)}"
+    :same_age(cited) => "same age by {labels(cited)}"
     :undetermined => "undetermined"
     :same_feature => "same"
   }
@@ -101,6 +102,54 @@ test "a misspelled feature is refused, and isn't called undetermined" {
   expect order.compare("dyke", "dyke") fails UnknownFeature { name: "dyke" }
 }
 
+// A quarry and a cliff, with an ash in each.
+fn sections() -> Notebook {
+  notebook_of([
+    ("N1", "north ash", :overlies, "sandstone"),
+    ("N2", "shale", :overlies, "north ash"),
+    ("S1", "south ash", :overlies, "limestone"),
+    ("S2", "coal", :overlies, "south ash"),
+    ("T1", "north ash", :correlates, "south ash"),
+  ])
+}
+
+test "order carries across a tie in both directions, until it's withdrawn" {
+  var book = sections()
+  expect ask(book, "limestone", "shale") == "older by S1 T1 N2"
+  expect ask(book, "coal", "sandstone") == "younger by N1 T1 S2"
+  expect ask(book, "north ash", "coal") == "older by T1 S2"
+  expect ask(book, "north ash", "limestone") == "younger by S1 T1"
+  book.withdraw("T1")
+  expect ask(book, "limestone", "shale") == "undetermined"
+  expect ask(book, "north ash", "south ash") == "undetermined"
+}
+
+test "the same age is cited by the fewest ties, from the first feature to the second" {
+  var book = sections()
+  book.add(Observation("T2", "west ash", :correlates, "south ash"))
+  expect ask(book, "north ash", "west ash") == "same age by T1 T2"
+  expect ask(book, "west ash", "north ash") == "same age by T2 T1"
+  book.add(Observation("T3", "west ash", :correlates, "north ash"))
+  expect ask(book, "north ash", "west ash") == "same age by T3"
+  book.add(Observation("T4", "west ash", :correlates, "west ash"))
+  expect ask(book, "west ash", "west ash") == "same"
+}
+
+test "beds under one ash, or between the same two, aren't the same age" {
+  var book = sections()
+  expect ask(book, "sandstone", "limestone") == "undetermined"
+  book.add(Observation("N3", "north tuff", :overlies, "shale"))
+  book.add(Observation("S3", "south tuff", :overlies, "coal"))
+  book.add(Observation("T2", "north tuff", :correlates, "south tuff"))
+  expect ask(book, "shale", "coal") == "undetermined"
+}
+
+test "a contact between two tied features is a conflict of two" {
+  (first, second) = each(("a", "b"), ("b", "a"))
+  book = notebook_of([("S1", "a", :overlies, "b"), ("T1", first, :correlates, second)])
+  expect conflict_in(book) == "S1 T1"
+}
+
 fn conflicts_with_guess(book: Notebook, older: Str, younger: Str) -> Bool {
   var guessed = copy book
   guessed.add(Observation("guess", younger, :cuts, older))
@@ -122,7 +171,7 @@ test "among 30 beds, a pair is undetermined when neither guess brings a conflict
       :undetermined => (false, false)
       :older(_) => (false, true)
       :younger(_) => (true, false)
-      :same_feature => (true, true)
+      :same_age(_) | :same_feature => (true, true)
     }
 
     expect ruled_out

@@ -8,23 +8,41 @@ pub spec fn is_drawn_from(part: [Observation], whole: [Observation]) -> Bool {
   every seen in part { whole.has(seen) }
 }
 
-// The observations join end to end, from the feature `older` to the feature `younger`.
-pub spec fn is_chain(chain: [Observation], older: Str, younger: Str) -> Bool {
-  chain.size > 0
-    and chain[0].older() == older
-    and chain[chain.size - 1].younger() == younger
-    and every i in 1..chain.size { chain[i - 1].younger() == chain[i].older() }
+pub spec fn has_contact(observations: [Observation]) -> Bool {
+  any seen in observations { not seen.is_tie() }
 }
 
-pub spec fn has_chain(observations: [Observation], older: Str, younger: Str) -> Bool {
+pub spec fn has_tie(observations: [Observation]) -> Bool {
+  any seen in observations { seen.is_tie() }
+}
+
+// The feature from which this observation leads to `to`, if it does. A contact leads from older to
+// younger, and a tie leads both ways.
+pub spec fn leads_from(seen: Observation, to: Str) -> Str? {
+  if not seen.is_tie() {
+    return if seen.younger() == to { seen.older() } else { none }
+  }
+
+  if seen.subject == to { seen.object } else if seen.object == to { seen.subject } else { none }
+}
+
+// The observations join end to end, from the feature `from` to the feature `to`.
+pub spec fn is_chain(chain: [Observation], from: Str, to: Str) -> Bool {
+  decreases chain.size
+
+  last = chain.last() else return from == to
+  leads_from(last, to) is some(before) and is_chain(chain[..chain.size - 1], from, before)
+}
+
+pub spec fn has_chain(observations: [Observation], from: Str, to: Str) -> Bool {
   any chain: List<Observation> {
-    is_drawn_from(chain, observations) and is_chain(chain, older, younger)
+    is_drawn_from(chain, observations) and is_chain(chain, from, to)
   }
 }
 
 // A chain that makes a feature older than itself.
 pub spec fn is_loop(chain: [Observation]) -> Bool {
-  chain.size > 0 and is_chain(chain, chain[0].older(), chain[0].older())
+  has_contact(chain) and any feature: Text { is_chain(chain, feature, feature) }
 }
 
 pub spec fn has_loop(observations: [Observation], max_size: Int) -> Bool {
@@ -38,8 +56,16 @@ pub spec data History { ages: SpecMap<Text, Int> }
 
 pub spec fn History.age(self, feature: Str) -> Int { @ages.get(feature) else 0 }
 
+pub spec fn History.bears_out(self, seen: Observation) -> Bool {
+  if seen.is_tie() {
+    @age(seen.subject) == @age(seen.object)
+  } else {
+    @age(seen.older()) > @age(seen.younger())
+  }
+}
+
 pub spec fn History.fits(self, observations: [Observation]) -> Bool {
-  every seen in observations { @age(seen.older()) > @age(seen.younger()) }
+  every seen in observations { @bears_out(seen) }
 }
 
 pub spec fn can_all_be_true(observations: [Observation]) -> Bool {

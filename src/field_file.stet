@@ -3,6 +3,7 @@
 //     # Road cut, north side
 //     S1: shale overlies sandstone
 //     C1: "basalt dike" cuts shale
+//     T1: shale correlates "south shale"
 //     withdraw S1  # The beds are overturned.
 //
 // A line that can't be read is refused and never skipped, since it may hold an observation.

@@ -1,6 +1,6 @@
 // One question about a field file, from what the user wrote to what they're told.
 import ./age_order { AgeOrder, Answer, Conflict, UnknownFeature, is_named_in }
-import ./evidence { History, can_all_be_true, is_chain }
+import ./evidence { History, can_all_be_true, has_contact, is_chain }
 import ./field_file { BadLine }
 import ./field_format { is_stated_in, is_well_formed, is_withdrawn_in }
 import ./notebook { Notebook, UnknownLabel }
@@ -121,7 +121,7 @@ spec fn Inquiry.counts_all(self, cited: [Observation]) -> Bool {
 // These ages fit every observation that counts.
 spec fn Inquiry.allows(self, history: History) -> Bool {
   every seen: Observation {
-    if @counts(seen) { history.age(seen.older()) > history.age(seen.younger()) }
+    if @counts(seen) { history.bears_out(seen) }
   }
 }
 
@@ -148,11 +148,19 @@ spec fn Inquiry.has_smallest_conflict(self, cited: [Observation]) -> Bool {
 
 spec fn Inquiry.supports_answer(self, first: Str, second: Str, answer: Answer) -> Bool {
   match answer {
-    :older(cited) => @counts_all(cited) and is_chain(cited, first, second)
-    :younger(cited) => @counts_all(cited) and is_chain(cited, second, first)
+    :older(cited) => @supports_order(cited, first, second)
+    :younger(cited) => @supports_order(cited, second, first)
+    :same_age(cited) => first != second
+      and @counts_all(cited)
+      and is_chain(cited, first, second)
+      and not has_contact(cited)
     :undetermined => @allows_order(first, second) and @allows_order(second, first)
     :same_feature => first == second
   }
+}
+
+spec fn Inquiry.supports_order(self, cited: [Observation], older: Str, younger: Str) -> Bool {
+  @counts_all(cited) and is_chain(cited, older, younger) and has_contact(cited)
 }
 
 spec fn Inquiry.allows_order(self, older: Str, younger: Str) -> Bool {

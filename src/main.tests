@@ -80,7 +80,7 @@ test "bad input gets a message and no result" with scenarios {
     expect run_command("check outcrop -w S9") == refusal("no observation has the label \"S9\"")
     write_file("bad", outcrop + "S2: chalk above shale")
     expect run_command("check bad")
-      == refusal("line 5: \"above\" isn't one of overlies, cuts, encloses")
+      == refusal("line 5: \"above\" isn't one of overlies, cuts, encloses, correlates")
     write_file("twice", outcrop + "S1: chalk overlies shale")
     expect run_command("check twice") == refusal("line 5: the label \"S1\" is already in use")
     expect run_command("").exit_code == 2

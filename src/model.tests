@@ -6,24 +6,40 @@ import ./observation { Observation, Relation }
 
 type Feature = a | b | c | d | e
 
-// The features, in the order that they formed.
-type Timeline = List<Feature>
+// The features, in the order that they formed. Those in one inner list formed together.
+type Timeline = List<List<Feature>>
 
 type Sighting { subject: Feature, relation: Relation, object: Feature }
 
 fn timelines_of(features: [Feature]) -> List<Timeline> {
   var timelines: List<Timeline> = [[]]
   for feature in features {
-    timelines = timelines.flat_map(shorter => List.filled_by(shorter.size + 1, at => {
-      shorter[..at] + [feature] + shorter[at..]
-    }))
+    var longer = List<Timeline>()
+    for shorter in timelines {
+      for at in 0..=shorter.size { longer.push(shorter[..at] + [[feature]] + shorter[at..]) }
+      for at, together in shorter {
+        longer.push(shorter[..at] + [together + [feature]] + shorter[at + 1..])
+      }
+    }
+
+    timelines = longer
   }
 
   timelines
 }
 
+expect timelines_of(Feature.all).size == 541
+
+fn time_of(timeline: Timeline, feature: Feature) -> Int {
+  timeline.find_where(together => together.has(feature)) else panic("every feature formed")
+}
+
 fn formed_before(timeline: Timeline, first: Feature, second: Feature) -> Bool {
-  timeline.find(first) is some(i) and timeline.find(second) is some(j) and i < j
+  time_of(timeline, first) < time_of(timeline, second)
+}
+
+fn formed_together(timeline: Timeline, first: Feature, second: Feature) -> Bool {
+  time_of(timeline, first) == time_of(timeline, second)
 }
 
 fn Sighting.is_true_in(self, timeline: Timeline) -> Bool {
@@ -32,6 +48,8 @@ fn Sighting.is_true_in(self, timeline: Timeline) -> Bool {
     :overlies | :cuts => formed_before(timeline, @object, @subject)
     // A fragment is older than the rock enclosing it.
     :encloses => formed_before(timeline, @object, @subject)
+    // A tie says that two features are the same age.
+    :correlates => formed_together(timeline, @subject, @object)
   }
 }
 
@@ -57,6 +75,18 @@ fn Model.is_possible(self, set: Int) -> Bool { @true_in.any(((_, holds)) => (set
 fn Model.proves(self, set: Int, older: Feature, younger: Feature) -> Bool {
   @true_in.all(
     ((timeline, holds)) => (set & ~holds) != 0 or formed_before(timeline, older, younger)
+  )
+}
+
+fn Model.proves_same_age(self, set: Int, first: Feature, second: Feature) -> Bool {
+  @true_in.all(
+    ((timeline, holds)) => (set & ~holds) != 0 or formed_together(timeline, first, second)
+  )
+}
+
+fn Model.allows(self, older: Feature, younger: Feature) -> Bool {
+  @true_in.any(
+    ((timeline, holds)) => (@standing & ~holds) == 0 and formed_before(timeline, older, younger)
   )
 }
 
@@ -96,12 +126,10 @@ fn expect_same_answers(model: Model, order: AgeOrder) {
       match order.compare(first.name, second.name) {
         :older(cited) => expect model.proves(model.set_of(cited), first, second)
         :younger(cited) => expect model.proves(model.set_of(cited), second, first)
+        :same_age(cited) =>
+          expect first != second and model.proves_same_age(model.set_of(cited), first, second)
         :same_feature => expect first == second
-        :undetermined => {
-          expect first != second
-          expect not model.proves(model.standing, first, second)
-          expect not model.proves(model.standing, second, first)
-        }
+        :undetermined => expect model.allows(first, second) and model.allows(second, first)
       }
     }
   }

@@ -6,8 +6,9 @@ part proofs/network
 import ./ranking { ties_are_level }
 
 // A tie's ends are the same age, but its link still only leads from `older` to `younger`. It takes
-// a second link to cross it the other way.
-pub data Link { older: Size, younger: Size, is_tie: Bool }
+// a second link to cross it the other way, and both have the position of its observation as
+// `source`.
+pub data Link { older: Size, younger: Size, is_tie: Bool, source: Size }
 
 // Which ties a search may cross. It may cross any contact.
 pub type Ties = every_tie | no_ties | not_from(feature: Size)

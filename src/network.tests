@@ -2,10 +2,13 @@ import random
 
 // The contacts are numbered first, and then each tie, forward and back.
 fn network_of(feature_count: Size, pairs: [(Size, Size)], ties: [(Size, Size)] = []) -> Network {
-  var links = pairs.map(((older, younger)) => Link { older, younger, is_tie: false })
-  for (first, second) in ties {
-    links.push(Link { older: first, younger: second, is_tie: true })
-    links.push(Link { older: second, younger: first, is_tie: true })
+  var links = List<Link>()
+  for source, (older, younger) in pairs + ties {
+    is_tie = source >= pairs.size
+    links.push(Link { older, younger, is_tie, source })
+    if is_tie {
+      links.push(Link { older: younger, younger: older, is_tie, source })
+    }
   }
 
   Network(feature_count, links)

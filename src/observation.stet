@@ -1,10 +1,11 @@
-// What a geologist saw in the field, and what that says about age.
+// What a geologist saw or judged in the field, and what that says about age.
 
-// How two features meet, and the principle that dates them.
+// How two features are related, and the principle that dates them.
 pub table Relation | principle: Str {
   overlies         | "superposition"
   cuts             | "crosscutting"
   encloses         | "inclusion"
+  correlates       | "correlation"
 }
 
 // Reads as a sentence, such as "C1: dike cuts shale". Labels and names are compared exactly.
@@ -14,12 +15,24 @@ pub fn Observation.new(label: Str, subject: Str, relation: Relation, object: Str
   Observation { label, subject, relation, object }
 }
 
-// The layer on top, the crack or vein, or the rock around a fragment. Each relation is worded so
+// A tie says that its two features are the same age. Any other observation is a contact, and only
+// a contact has an older feature and a younger one.
+pub fn Observation.is_tie(self) -> Bool { @relation is :correlates }
+
+// The layer on top, the crack or vein, or the rock around a fragment. Each contact is worded so
 // that this is its subject.
-pub fn Observation.younger(self) -> Str { @subject }
+pub fn Observation.younger(self) -> Str {
+  require not @is_tie()
+
+  @subject
+}
 
 // The layer below, the rock that was cut, or the fragment.
-pub fn Observation.older(self) -> Str { @object }
+pub fn Observation.older(self) -> Str {
+  require not @is_tie()
+
+  @object
+}
 
 pub Observation is Shown {
   fn text(self) -> Text { "{@label}: {@subject} {@relation.name} {@object}" }
@@ -39,5 +52,8 @@ test "a fragment is older than the rock that encloses it" {
   seen = Observation("I1", "conglomerate", :encloses, "pebble")
   expect seen.younger() == "conglomerate" and seen.older() == "pebble"
 }
+
+expect Relation.all.filter(relation => Observation("A", "a", relation, "b").is_tie())
+  == [Relation.correlates]
 
 expect "{Observation("C1", "dike", :cuts, "shale")}" == "C1: dike cuts shale"

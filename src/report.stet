@@ -35,6 +35,7 @@ fn answer(first: Str, second: Str, found: Answer) -> Text {
   match found {
     :older(cited) => "{first} is older than {second}.\n{citations(cited)}"
     :younger(cited) => "{first} is younger than {second}.\n{citations(cited)}"
+    :same_age(cited) => "{first} is the same age as {second}.\n{citations(cited)}"
     :undetermined => "Undetermined: the observations don't put {first} and {second} in order.\n"
     :same_feature => "{first} is neither older nor younger than itself.\n"
   }
@@ -43,7 +44,8 @@ fn answer(first: Str, second: Str, found: Answer) -> Text {
 fn citations(cited: [Observation]) -> Text {
   var lines = ""
   for seen in cited {
-    lines.add("  {seen} ({seen.relation.principle}: {seen.older()} is older)\n")
+    meaning = if seen.is_tie() { "same age" } else { "{seen.older()} is older" }
+    lines.add("  {seen} ({seen.relation.principle}: {meaning})\n")
   }
 
   lines
