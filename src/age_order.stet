@@ -2,9 +2,9 @@
 part proofs/age_order
 
 import ./evidence {
-  History, allows_order, can_all_be_true, has_contact, is_chain, is_drawn_from, is_loop,
+  History, allows_order, can_all_be_true, has_contact, has_tie, is_chain, is_drawn_from, is_loop,
 }
-import ./network { Link, Network }
+import ./network { Link, Network, Ties }
 import ./notebook { Notebook }
 import ./observation { Observation }
 
@@ -121,7 +121,8 @@ pub fn AgeOrder.new(notebook: Notebook) -> AgeOrder fails Conflict {
 // Whether any observation names this feature, even one that has been withdrawn.
 pub fn AgeOrder.has_feature(self, name: Str) -> Bool { @numbers.has(name) }
 
-// Says whether `first` is older than `second`, citing as few observations as will prove it.
+// Says how the age of `first` compares with that of `second`. It cites no tie if contacts alone
+// will prove the answer, and otherwise as few observations as it can.
 pub fn AgeOrder.compare(self, first: Str, second: Str) -> Answer fails UnknownFeature {
   claim succeeds == (@has_feature(first) and @has_feature(second))
   claim if succeeds {
@@ -175,13 +176,18 @@ pub fn AgeOrder.compare(self, first: Str, second: Str) -> Answer fails UnknownFe
   :undetermined
 }
 
-// `cited` is a chain of these observations, and there's none shorter.
-pub spec fn AgeOrder.is_best_proof(self, cited: [Observation], older: Str, younger: Str) -> Bool {
+// `cited` is a chain of these observations. If it has a tie then so has every other, and none is
+// shorter. If it has no tie, any that's shorter has one.
+pub spec fn AgeOrder.is_best_proof(self, cited: [Observation], from: Str, to: Str) -> Bool {
   is_drawn_from(cited, @observations)
-    and is_chain(cited, older, younger)
+    and is_chain(cited, from, to)
     and every other: List<Observation> {
-      if is_drawn_from(other, @observations) and is_chain(other, older, younger) {
-        cited.size <= other.size
+      if is_drawn_from(other, @observations) and is_chain(other, from, to) {
+        if has_tie(cited) {
+          has_tie(other) and cited.size <= other.size
+        } else {
+          has_tie(other) or cited.size <= other.size
+        }
       }
     }
 }
@@ -198,39 +204,37 @@ pub spec fn AgeOrder.has_no_chain(self, older: Str, younger: Str) -> Bool {
   }
 }
 
-fn AgeOrder.chain_between(self, older: Str, younger: Str) -> List<Observation>? {
-  require @has_feature(older) and @has_feature(younger)
+// A tie is a judgment and a contact was seen, so a chain of contacts is cited even if it's longer.
+fn AgeOrder.chain_between(self, from: Str, to: Str) -> List<Observation>? {
+  require @has_feature(from) and @has_feature(to) and from != to
   claim if result is some(cited) {
-    @is_best_proof(cited, older, younger)
+    @is_best_proof(cited, from, to)
   } else {
-    @has_no_chain(older, younger)
+    @has_no_chain(from, to)
   }
 
   claim every history: History {
-    if result is some(cited) and history.fits(cited) { history.age(older) > history.age(younger) }
-  }
-
-  claim if result is not none { not allows_order(@observations, younger, older) }
-
-  found = @links.shortest_chain(@numbers[older], @numbers[younger])
-  prove every other: List<Observation> {
-    if is_drawn_from(other, @observations) and is_chain(other, older, younger) {
-      found is some(chain) and chain.size <= other.size
+    if result is some(cited) and history.fits(cited) {
+      if has_contact(cited) {
+        history.age(from) > history.age(to)
+      } else {
+        history.age(from) == history.age(to)
+      }
     }
-  } by {
-    chain_has_links(@observations, @numbers, @links.links, other, older, younger)
   }
 
-  chain = try found
-  cited = cite(@observations, @links.links, chain)
-  proof links_have_chain(@observations, @numbers, @links.links, chain, cited, older, younger)
-  prove every history: History {
-    if history.fits(cited) { history.age(older) > history.age(younger) }
-  } by {
-    evidence.chain_orders_its_ends(cited, older, younger, history)
-  }
+  claim if result is not none { not allows_order(@observations, to, from) }
 
-  cited
+  shortest = try @shortest_chain(from, to, :every_tie)
+  if not shortest.any(seen => seen.is_tie()) { return shortest }
+  @shortest_chain(from, to, :no_ties) else shortest
+}
+
+fn AgeOrder.shortest_chain(self, from: Str, to: Str, ties: Ties) -> List<Observation>? {
+  require @has_feature(from) and @has_feature(to) and from != to
+
+  chain = try @links.shortest_chain(@numbers[from], @numbers[to], ties)
+  cite(@observations, @links.links, chain)
 }
 
 pub spec fn is_named_in(name: Str, observations: [Observation]) -> Bool {

@@ -135,6 +135,20 @@ test "the same age is cited by the fewest ties, from the first feature to the se
   expect ask(book, "west ash", "west ash") == "same"
 }
 
+test "contacts alone are cited if they prove the order, and otherwise the fewest observations" {
+  var book = outcrop()
+  book.add(Observation("S2", "lava", :overlies, "granite"))
+  book.add(Observation("T1", "lava", :correlates, "dike"))
+  expect ask(book, "granite", "dike") == "older by I1 S1 C1"
+  expect ask(book, "dike", "granite") == "younger by I1 S1 C1"
+
+  // Once a tie is needed, two of them are as good as one.
+  book.add(Observation("T2", "gneiss", :correlates, "granite"))
+  expect ask(book, "gneiss", "dike") == "older by T2 S2 T1"
+  book.withdraw("S1")
+  expect ask(book, "granite", "dike") == "older by S2 T1"
+}
+
 test "beds under one ash, or between the same two, aren't the same age" {
   var book = sections()
   expect ask(book, "sandstone", "limestone") == "undetermined"

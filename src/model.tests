@@ -117,6 +117,36 @@ fn Model.set_of(self, cited: [Observation]) -> Int {
   set
 }
 
+fn Model.contacts(self) -> Int {
+  var set = @standing
+  for at, sighting in @sightings {
+    if sighting.relation is :correlates { set &= ~(1 << at) }
+  }
+
+  set
+}
+
+// Expects that `cited` is taken from `allowed` and is enough, and that no fewer of those would be.
+fn expect_fewest(cited: Int, allowed: Int, is_enough: fn(Int) -> Bool) {
+  expect (cited & ~allowed) == 0 and is_enough(cited)
+  var set = allowed
+  while set > 0 {
+    if u64(set).count_ones() < u64(cited).count_ones() { expect not is_enough(set) }
+    set = (set - 1) & allowed
+  }
+}
+
+fn Model.expect_order(self, cited: [Observation], older: Feature, younger: Feature) {
+  allowed = if @proves(@contacts(), older, younger) { @contacts() } else { @standing }
+  expect_fewest(@set_of(cited), allowed, set => @proves(set, older, younger))
+}
+
+fn Model.expect_same_age(self, cited: [Observation], first: Feature, second: Feature) {
+  expect first != second
+  ties = @standing & ~@contacts()
+  expect_fewest(@set_of(cited), ties, set => @proves_same_age(set, first, second))
+}
+
 fn expect_same_answers(model: Model, order: AgeOrder) {
   expect model.is_possible(model.standing)
   named =
@@ -124,10 +154,9 @@ fn expect_same_answers(model: Model, order: AgeOrder) {
   for first in named {
     for second in named {
       match order.compare(first.name, second.name) {
-        :older(cited) => expect model.proves(model.set_of(cited), first, second)
-        :younger(cited) => expect model.proves(model.set_of(cited), second, first)
-        :same_age(cited) =>
-          expect first != second and model.proves_same_age(model.set_of(cited), first, second)
+        :older(cited) => model.expect_order(cited, first, second)
+        :younger(cited) => model.expect_order(cited, second, first)
+        :same_age(cited) => model.expect_same_age(cited, first, second)
         :same_feature => expect first == second
         :undetermined => expect model.allows(first, second) and model.allows(second, first)
       }
@@ -176,5 +205,23 @@ test "every way of relating four features agrees with the model" {
     }
 
     expect_agreement(features, sightings, u8(set % 251))
+  }
+}
+
+test "every way of tying or ordering each pair of four features agrees with the model" {
+  features: List<Feature> = [:a, :b, :c, :d]
+  pairs: List<(Feature, Feature)> = [(:a, :b), (:c, :a), (:a, :d), (:b, :c), (:d, :b), (:c, :d)]
+  for ways in 0..1 << (2 * pairs.size) {
+    var sightings = List<Sighting>()
+    for at, (first, second) in pairs {
+      match (ways >> (2 * at)) & 3 {
+        0 => sightings.push(Sighting { subject: first, relation: :cuts, object: second })
+        1 => sightings.push(Sighting { subject: second, relation: :cuts, object: first })
+        2 => sightings.push(Sighting { subject: first, relation: :correlates, object: second })
+        else => {}
+      }
+    }
+
+    expect_agreement(features, sightings, u8(ways % 251))
   }
 }
