@@ -20,7 +20,8 @@ pub type AgeOrder {
   claim can_all_be_true(@observations)
 
 // Observations that can't all be true. They run around a loop from older to younger, crossing each
-// tie in either direction, and the last leads back to the first.
+// tie in either direction, and the last leads back to the first. If there are ties, the earliest
+// in the notebook comes first.
 pub data Conflict { observations: List<Observation> }
 
 pub Conflict is Shown {
@@ -100,7 +101,8 @@ pub fn AgeOrder.new(notebook: Notebook) -> AgeOrder fails Conflict {
     evidence.only_loops_are_impossible(other)
   }
 
-  if found is some(chain) {
+  if found is some(shortest) {
+    chain = links.start_at_first_tie(shortest)
     cited = cite(observations, links.links, chain)
     proof links_have_chain(
       observations,

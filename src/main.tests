@@ -126,6 +126,152 @@ test "compare gives no ages while there's a conflict, even elsewhere" with scena
   })
 }
 
+const sections = """
+  # North quarry
+  N1: "north ash" overlies sandstone
+  N2: shale overlies "north ash"
+  # South cliff
+  S1: "south ash" overlies limestone
+  S2: coal overlies "south ash"
+  T1: "north ash" correlates "south ash"
+
+  """
+
+test "order carries across a tie, which is cited as it was written" with scenarios {
+  stdout = """
+    shale is younger than limestone.
+      S1: south ash overlies limestone (superposition: limestone is older)
+      T1: north ash correlates south ash (correlation: same age)
+      N2: shale overlies north ash (superposition: north ash is older)
+
+    """
+
+  with_tool(() => {
+    write_file("site", sections)
+    expect run_command("compare site shale limestone") == CommandResult { stdout }
+    expect run_command("compare site sandstone limestone") == CommandResult {
+      stdout: "Undetermined: the observations don't put sandstone and limestone in order.\n",
+    }
+  })
+}
+
+test "features that standing ties join are the same age" with scenarios {
+  text = """
+    T1: ash1 correlates ash2
+    T2: ash2 correlates ash3
+    T3: ash4 correlates ash3
+    T4: ash4 correlates ash1
+    S1: ash1 overlies clay
+    withdraw T4
+    """
+
+  stdout = """
+    Withdrawn: T4
+    ash4 is the same age as ash1.
+      T3: ash4 correlates ash3 (correlation: same age)
+      T2: ash2 correlates ash3 (correlation: same age)
+      T1: ash1 correlates ash2 (correlation: same age)
+
+    """
+
+  with_tool(() => {
+    write_file("site", text)
+    expect run_command("compare site ash4 ash1") == CommandResult { stdout }
+  })
+}
+
+test "ties that cross are a conflict, until one is withdrawn" with scenarios {
+  text = """
+    N1: "north coal" overlies "north ash"
+    S1: "south ash" overlies "south coal"
+    S2: "south coal" overlies limestone
+    T1: "north ash" correlates "south ash"
+    T2: "north coal" correlates "south coal"
+    """
+
+  around = """
+      N1: north coal overlies north ash (superposition: north ash is older)
+      T2: north coal correlates south coal (correlation: same age)
+      S1: south ash overlies south coal (superposition: south coal is older)
+
+    """
+
+  with_tool(() => {
+    write_file("site", text)
+    stdout = "Conflict: these 4 observations can't all be true.\n"
+      + "  T1: north ash correlates south ash (correlation: same age)\n{around}"
+    expect run_command("check site") == CommandResult { exit_code: 1, stdout }
+    expect run_command("compare site 'north ash' 'south ash' --withdraw T1")
+      == CommandResult { stdout: "Withdrawn: T1\nnorth ash is older than south ash.\n{around}" }
+  })
+}
+
+test "the smallest conflict counts ties too, and starts with its first tie" with scenarios {
+  text = """
+    S1: b overlies a
+    T1: b correlates c
+    T2: c correlates d
+    T3: d correlates a
+    S2: shale overlies granite
+    C1: dike cuts shale
+    T4: granite correlates dike
+    """
+
+  stdout = """
+    Conflict: these 3 observations can't all be true.
+      T4: granite correlates dike (correlation: same age)
+      S2: shale overlies granite (superposition: granite is older)
+      C1: dike cuts shale (crosscutting: shale is older)
+
+    """
+
+  with_tool(() => {
+    write_file("site", text)
+    expect run_command("check site") == CommandResult { exit_code: 1, stdout }
+  })
+}
+
+test "contacts are cited even where a tie would be shorter" with scenarios {
+  text = """
+    S1: sandstone overlies conglomerate
+    S2: shale overlies sandstone
+    C1: dike cuts shale
+    S3: lava overlies conglomerate
+    T1: lava correlates dike
+    """
+
+  stdout = """
+    conglomerate is older than dike.
+      S1: sandstone overlies conglomerate (superposition: conglomerate is older)
+      S2: shale overlies sandstone (superposition: sandstone is older)
+      C1: dike cuts shale (crosscutting: shale is older)
+
+    """
+
+  with_tool(() => {
+    write_file("site", text)
+    expect run_command("compare site conglomerate dike") == CommandResult { stdout }
+  })
+}
+
+test "ties alone never conflict, and each is counted" with scenarios {
+  text = """
+    T1: a correlates b
+    T2: b correlates c
+    T3: c correlates a
+    T4: a correlates a
+    T5: b correlates a
+    S1: d overlies a
+    """
+
+  with_tool(() => {
+    write_file("site", text)
+    expect run_command("check site") == CommandResult { stdout: "No conflict in 6 observations.\n" }
+    expect run_command("compare site a a")
+      == CommandResult { stdout: "a is neither older nor younger than itself.\n" }
+  })
+}
+
 const two_cuts = """
   Conflict: these 2 observations can't all be true.
     A: a cuts b (crosscutting: b is older)
@@ -202,6 +348,18 @@ test "a capital letter or a full stop doesn't hide a conflict" with scenarios {
     expect run_command("check russian") == slip_refusal(2, "туф", "Туф")
     write_file("accent", "S1: Île overlies marl\n\nS2: marl overlies île\n")
     expect run_command("check accent") == slip_refusal(3, "île", "Île")
+  })
+}
+
+test "a tie's label and names follow the same rules as a contact's" with scenarios {
+  with_tool(() => {
+    write_file("slip", "S1: ash overlies marl\nT1: Ash correlates tuff\n")
+    expect run_command("check slip") == slip_refusal(2, "Ash", "ash")
+    write_file("mixed", "T1: a correlates \u{430}\n")
+    expect run_command("check mixed")
+      == refusal("line 1: \"\u{430}\" looks like \"a\" on line 1, but has other characters")
+    write_file("twice", outcrop + "S1: chalk correlates shale")
+    expect run_command("check twice") == refusal("line 5: the label \"S1\" is already in use")
   })
 }
 

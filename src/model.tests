@@ -164,6 +164,31 @@ fn expect_same_answers(model: Model, order: AgeOrder) {
   }
 }
 
+// Whether these can be walked from `start` back to it, going up each contact and either way along
+// each tie.
+fn goes_around(cited: [Observation], start: Str) -> Bool {
+  var here: Text = start
+  for seen in cited {
+    if seen.object == here {
+      here = seen.subject
+    } else if seen.subject == here and seen.relation is :correlates {
+      here = seen.object
+    } else {
+      return false
+    }
+  }
+
+  here == start
+}
+
+fn expect_listed_in_order(conflict: [Observation]) {
+  expect Feature.all.any(start => goes_around(conflict, start.name))
+  ties = conflict.filter(seen => seen.relation is :correlates)
+  if ties.min_by(tie => tie.label.to_int() else panic("every label is a position")) is some(first) {
+    expect conflict[0] == first
+  }
+}
+
 // Withdraws one observation from each conflict until there's none, and then asks every question.
 fn expect_agreement(features: [Feature], sightings: [Sighting], choice: u8) {
   var model = Model(features, sightings), book = Notebook()
@@ -172,6 +197,7 @@ fn expect_agreement(features: [Feature], sightings: [Sighting], choice: u8) {
     order = AgeOrder(book) catch conflict {
       expect not model.is_possible(model.set_of(conflict.observations))
       expect model.smallest_conflict_size() == conflict.observations.size
+      expect_listed_in_order(conflict.observations)
       doubted = conflict.observations[Int(choice) % conflict.observations.size]
       book.withdraw(doubted.label)
       model.standing &= ~model.set_of([doubted])

@@ -100,6 +100,22 @@ pub fn Network.shortest_loop(self) -> List<Size>? {
   shortest
 }
 
+// Turns a loop so that it starts with the tie whose source comes first, if it has any.
+pub fn Network.start_at_first_tie(self, chain: [Size]) -> List<Size> {
+  proved require is_loop(@links, chain)
+  claim is_loop(@links, result) and result.size == chain.size
+  claim every number in result {
+    if @links[number].is_tie {
+      @links[result[0]].is_tie and @links[result[0]].source <= @links[number].source
+    }
+  }
+
+  ties = chain.filter(number => @links[number].is_tie)
+  first = ties.min_by(number => @links[number].source) else return chain
+  at = chain.find(first) else panic("the tie came from the chain")
+  chain[at..] + chain[..at]
+}
+
 // Returns a chain with the fewest links, if there's any. It has at least one, even if `from` is
 // `to`.
 pub fn Network.shortest_chain(self, from: Size, to: Size, ties: Ties = :every_tie) -> List<Size>? {
