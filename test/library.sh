@@ -25,6 +25,15 @@ fn main() {
       Console.print("{name} on line {bad.number}, {earlier} on line {line}")
     }
   }
+
+  // Ties come from a field file or from a call, and can be told from contacts.
+  var sections = strata.parse("T1: ash correlates tuff\nS1: coal overlies ash")
+  sections.add(Observation("T2", "bentonite", :correlates, "tuff"))
+  order = AgeOrder(sections)
+  if order.compare("ash", "bentonite") is :same_age(ties) { Console.print("tied by {ties.size}") }
+  if order.compare("tuff", "coal") is :older(cited) {
+    for seen in cited { Console.print("{seen.label} is a tie: {seen.is_tie()}") }
+  }
 }
 
 fn say_order(book: Notebook) {
@@ -48,4 +57,7 @@ C1: dike cuts shale
 S1: shale overlies sandstone
 C1: dike cuts shale
 shale on line 2, Shale on line 1
+tied by 2
+T1 is a tie: true
+S1 is a tie: false
 END

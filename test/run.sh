@@ -43,6 +43,32 @@ started=$(date +%s)
 expect 1 "Conflict: these 30003 observations can't all be true." 30004 check boreholes
 [ $(($(date +%s) - started)) -lt 15 ] || { echo "one mistake took too long to find"; exit 1; }
 
+# A hundred boreholes of 1,000 beds, each tied to the next at every tenth bed. X1 is a wrong tie from
+# the bottom of the first to the top of the last, and X2 one that's out by ten beds.
+awk 'BEGIN {
+  for (hole = 0; hole < 100; hole++) for (i = 0; i < 1000; i++) {
+    if (i > 0) print "S" ++n ": " hole "-" i " overlies " hole "-" i - 1
+    if (hole > 0 && i % 10 == 0) print "T" ++n ": " hole - 1 "-" i " correlates " hole "-" i
+  }
+  print "X1: 0-0 correlates 99-990\nX2: 50-500 correlates 51-510"
+}' > tied
+started=$(date +%s)
+sed '/^X/d' tied > right
+expect 0 'No conflict in 109,800 observations.' 1 check right
+expect 0 '0-0 is older than 99-999.' 1099 compare right 0-0 99-999
+expect 0 '99-500 is the same age as 0-500.' 100 compare right 99-500 0-500
+sed '/^X2/d' tied > far
+expect 1 "Conflict: these 1090 observations can't all be true." 1091 check far
+sed '/^X1/d' tied > near
+expect 1 "Conflict: these 12 observations can't all be true." 13 check near
+[ $(($(date +%s) - started)) -lt 15 ] || { echo "tied boreholes took too long"; exit 1; }
+
+# One ash in 200,000 places. Where there's no conflict, no search may wander along its ties.
+sed 's/overlies/correlates/' column > ash
+awk 'BEGIN { for (i = 0; i <= 200000; i++) print "C" i ": soil overlies bed" i }' >> ash
+expect 0 'No conflict in 400,001 observations.' 1 check ash
+expect 0 'bed0 is the same age as bed200000.' 200001 compare ash bed0 bed200000
+
 # Names that aren't ASCII are searched for look-alikes, which mustn't compare every pair. The last
 # line has a Latin c.
 sed 's/bed/слой/g' column > russian
