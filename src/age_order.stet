@@ -90,7 +90,7 @@ pub fn AgeOrder.new(notebook: Notebook) -> AgeOrder fails Conflict {
       found is some(chain) and chain.size <= other.size
     }
   } by {
-    chain_has_links(observations, numbers, links.links, other, other[0].older(), other[0].older())
+    loop_has_links(observations, numbers, links.links, other)
   }
 
   prove every other: List<Observation> {
@@ -104,15 +104,7 @@ pub fn AgeOrder.new(notebook: Notebook) -> AgeOrder fails Conflict {
   if found is some(shortest) {
     chain = links.start_at_first_tie(shortest)
     cited = cite(observations, links.links, chain)
-    proof links_have_chain(
-      observations,
-      numbers,
-      links.links,
-      chain,
-      cited,
-      cited[0].older(),
-      cited[0].older(),
-    )
+    proof links_have_loop(observations, numbers, links.links, chain, cited)
     proof evidence.loop_is_impossible(cited)
     fail Conflict { observations: cited }
   }
@@ -165,16 +157,25 @@ pub fn AgeOrder.compare(self, first: Str, second: Str) -> Answer fails UnknownFe
   if not @has_feature(second) { fail UnknownFeature { name: second } }
   if first == second { return :same_feature }
 
+  prove every ties: List<Observation>, history: History {
+    if is_chain(ties, first, second) and not has_contact(ties) and history.fits(ties) {
+      history.age(first) == history.age(second)
+    }
+  } by {
+    evidence.chain_dates_its_ends(ties, first, second, history)
+  }
+
   // There's no conflict, so if ties join two features, no chain between them has a contact.
   if @chain_between(first, second) is some(cited) {
     return if cited.all(seen => seen.is_tie()) { :same_age(cited) } else { :older(cited) }
   }
 
+  // With no chain that way, the second could be the older, so ties alone don't lead back either.
+  proof evidence.only_chains_rule_out(@observations, second, first)
   if @chain_between(second, first) is some(cited) { return :younger(cited) }
 
   // With no chain either way, neither order is ruled out.
   proof evidence.only_chains_rule_out(@observations, first, second)
-  proof evidence.only_chains_rule_out(@observations, second, first)  // The other order.
   :undetermined
 }
 
@@ -227,16 +228,48 @@ fn AgeOrder.chain_between(self, from: Str, to: Str) -> List<Observation>? {
 
   claim if result is not none { not allows_order(@observations, to, from) }
 
+  prove every cited: List<Observation>, history: History {
+    if is_chain(cited, from, to) and history.fits(cited) {
+      if has_contact(cited) {
+        history.age(from) > history.age(to)
+      } else {
+        history.age(from) == history.age(to)
+      }
+    }
+  } by {
+    evidence.chain_dates_its_ends(cited, from, to, history)
+  }
+
   shortest = try @shortest_chain(from, to, :every_tie)
   if not shortest.any(seen => seen.is_tie()) { return shortest }
   @shortest_chain(from, to, :no_ties) else shortest
 }
 
+spec fn AgeOrder.is_chain_with(self, ties: Ties, chain: [Observation], from: Str, to: Str) -> Bool {
+  is_drawn_from(chain, @observations)
+    and is_chain(chain, from, to)
+    and if ties is :no_ties { not has_tie(chain) }
+}
+
 fn AgeOrder.shortest_chain(self, from: Str, to: Str, ties: Ties) -> List<Observation>? {
   require @has_feature(from) and @has_feature(to) and from != to
+  require ties is :every_tie | :no_ties
+  claim if result is some(cited) { @is_chain_with(ties, cited, from, to) }
+  claim every other: List<Observation> {
+    if @is_chain_with(ties, other, from, to) { result is some(cited) and cited.size <= other.size }
+  }
 
-  chain = try @links.shortest_chain(@numbers[from], @numbers[to], ties)
-  cite(@observations, @links.links, chain)
+  found = @links.shortest_chain(@numbers[from], @numbers[to], ties)
+  prove every other: List<Observation> {
+    if @is_chain_with(ties, other, from, to) { found is some(chain) and chain.size <= other.size }
+  } by {
+    chain_has_links(@observations, @numbers, @links.links, other, from, to)
+  }
+
+  chain = try found
+  cited = cite(@observations, @links.links, chain)
+  proof links_have_chain(@observations, @numbers, @links.links, chain, cited, from, to)
+  cited
 }
 
 pub spec fn is_named_in(name: Str, observations: [Observation]) -> Bool {
@@ -259,9 +292,13 @@ fn number_features(observations: [Observation]) -> Map<Text, Size> {
 }
 
 fn links_of(observations: [Observation], numbers: Map<Text, Size>) -> List<Link> {
+  claim mirrors(observations, numbers, result)
+
   var links = List<Link>()
   links.reserve(observations.size)
   for source, seen in observations {
+    invariant mirrors(observations[..source], numbers, links)
+
     (older, younger, is_tie) = (numbers[seen.object], numbers[seen.subject], seen.is_tie())
     links.push(Link { older, younger, is_tie, source })
     if is_tie {

@@ -34,9 +34,9 @@ pub spec fn is_chain(chain: [Observation], from: Str, to: Str) -> Bool {
   leads_from(last, to) is some(before) and is_chain(chain[..chain.size - 1], from, before)
 }
 
-pub spec fn has_chain(observations: [Observation], from: Str, to: Str) -> Bool {
+pub spec fn has_chain(observations: [Observation], from: Str, to: Str, max_size: Int) -> Bool {
   any chain: List<Observation> {
-    is_drawn_from(chain, observations) and is_chain(chain, from, to)
+    is_drawn_from(chain, observations) and is_chain(chain, from, to) and chain.size <= max_size
   }
 }
 
@@ -52,9 +52,12 @@ pub spec fn has_loop(observations: [Observation], max_size: Int) -> Bool {
 }
 
 // One way that the past might have gone, which gives each feature an age.
-pub spec data History { ages: SpecMap<Text, Int> }
+pub spec data History { ages: SpecMap<Text, Age> }
 
-pub spec fn History.age(self, feature: Str) -> Int { @ages.get(feature) else 0 }
+// A bare Int in a SpecMap has only 64 bits, and a proof needs to stretch ages without limit.
+pub spec data Age { years: Int }
+
+pub spec fn History.age(self, feature: Str) -> Int { @ages.get(feature)?.years else 0 }
 
 pub spec fn History.bears_out(self, seen: Observation) -> Bool {
   if seen.is_tie() {
@@ -79,19 +82,19 @@ pub spec fn allows_order(observations: [Observation], older: Str, younger: Str) 
   }
 }
 
-// A chain puts its ends in order in every history that fits it.
-pub proof fn chain_orders_its_ends(
-  chain: [Observation],
-  older: Str,
-  younger: Str,
-  history: History,
-) {
-  require is_chain(chain, older, younger) and history.fits(chain)
-  claim history.age(older) > history.age(younger)
+// In every history that fits a chain, a contact puts its ends in order, and ties alone make them
+// the same age.
+pub proof fn chain_dates_its_ends(chain: [Observation], from: Str, to: Str, history: History) {
+  require is_chain(chain, from, to) and history.fits(chain)
+  decreases chain.size
+  claim if has_contact(chain) {
+    history.age(from) > history.age(to)
+  } else {
+    history.age(from) == history.age(to)
+  }
 
-  last = chain.size - 1
-  if last > 0 {
-    chain_orders_its_ends(chain[..last], older, chain[last].older(), history)
+  if chain.last() is some(last) and leads_from(last, to) is some(before) {
+    chain_dates_its_ends(chain[..chain.size - 1], from, before, history)
   }
 }
 
@@ -99,36 +102,49 @@ pub proof fn loop_is_impossible(chain: [Observation]) {
   require is_loop(chain)
   claim not can_all_be_true(chain)
 
-  prove every history: History {
-    if history.fits(chain) { false }
+  prove every history: History, feature: Text {
+    if history.fits(chain) and is_chain(chain, feature, feature) { false }
   } by {
-    chain_orders_its_ends(chain, chain[0].older(), chain[0].older(), history)
+    chain_dates_its_ends(chain, feature, feature, history)
   }
 }
 
 // So a shortest loop is a smallest set of any kind that contradicts itself.
 pub proof fn only_loops_are_impossible(observations: [Observation]) {
   require observations.size <= Size.max_items()
+  decreases observations.size
   claim can_all_be_true(observations) or has_loop(observations, observations.size)
 
-  history_fits(observations)
+  if observations.is_empty() {
+    prove History { ages: SpecMap<Text, Age>() }.fits(observations)
+  } else {
+    rest = observations[..observations.size - 1]
+    only_loops_are_impossible(rest)
+    prove is_drawn_from(rest, observations)
+    prove every history: History {
+      if history.fits(rest) {
+        can_all_be_true(observations) or has_loop(observations, observations.size)
+      }
+    } by {
+      last_fits_or_closes_loop(observations, history)
+    }
+  }
 }
 
 // Observations that can all be true allow any order of two features that no chain rules out.
 pub proof fn only_chains_rule_out(observations: [Observation], older: Str, younger: Str) {
-  require observations.size < Size.max_items()
-  require can_all_be_true(observations) and older != younger
-  claim allows_order(observations, older, younger) or has_chain(observations, younger, older)
+  require observations.size <= Size.max_items() and can_all_be_true(observations)
+  require older.size <= Size.max_items() and younger.size <= Size.max_items()
+  claim allows_order(observations, older, younger)
+    or has_chain(observations, younger, older, observations.size)
 
-  // Suppose that someone saw that order too. Either it fits, or it closes a loop.
-  guess = Observation { label: "", subject: younger, relation: :cuts, object: older }
-  only_loops_are_impossible(observations + [guess])
-
-  prove every chain: List<Observation> {
-    if is_drawn_from(chain, observations + [guess]) and is_loop(chain) {
-      has_chain(observations, younger, older)
+  prove every history: History {
+    if history.fits(observations) {
+      allows_order(observations, older, younger)
+        or has_chain(observations, younger, older, observations.size)
     }
   } by {
-    loop_opens_at(observations, guess, chain)
+    gap = max(1, history.age(older) - history.age(younger))
+    gap_can_widen(observations, history, older, younger, gap)
   }
 }

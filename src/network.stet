@@ -113,6 +113,7 @@ pub fn Network.start_at_first_tie(self, chain: [Size]) -> List<Size> {
   ties = chain.filter(number => @links[number].is_tie)
   first = ties.min_by(number => @links[number].source) else return chain
   at = chain.find(first) else panic("the tie came from the chain")
+  proof loop_can_turn(@links, chain, at)
   chain[at..] + chain[..at]
 }
 

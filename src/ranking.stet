@@ -21,7 +21,13 @@ pub fn rank_features(feature_count: Size, links: [Link]) -> List<Size> {
   claim result.size == feature_count and ties_are_level(links, result)
 
   var tied = graph.UnionFind.new()
-  for link in links {
+  for at, link in links {
+    invariant every done in links[..at] {
+      if done.is_tie {
+        tied.smallest_in_set(done.older) == tied.smallest_in_set(done.younger)
+      }
+    }
+
     if link.is_tie { _ = tied.union(link.older, link.younger) }
   }
 

@@ -1,74 +1,150 @@
 // Why only a loop can make observations impossible, and only a chain can rule out an order.
 part of evidence
 
-// Another observation carries on from this one's younger feature.
-spec fn is_followed(seen: Observation, observations: [Observation]) -> Bool {
-  any next in observations { next.older() == seen.younger() }
-}
-
-// Dates the features youngest first: it sets aside an observation that nothing follows, dates the
-// rest, and makes that observation's younger feature the youngest of all.
-spec fn history_of(observations: [Observation]) -> History {
-  require observations.size <= Size.max_items()
-  decreases observations.size
-  claim every _, age in result.ages { age >= -observations.size }
-
-  at = observations.find_where(seen => not is_followed(seen, observations))
-    else return History { ages: SpecMap<Text, Int>() }
-
-  rest = history_of(observations.without(at))
-  History { ages: rest.ages.with_entry(observations[at].younger(), -observations.size) }
-}
-
-proof fn history_fits(observations: [Observation]) {
-  require observations.size <= Size.max_items()
-  decreases observations.size
-  claim history_of(observations).fits(observations) or has_loop(observations, observations.size)
-
-  if observations.find_where(seen => not is_followed(seen, observations)) is some(at) {
-    rest = observations.without(at)
-    history_fits(rest)
-    prove is_drawn_from(rest, observations)
-  } else if observations.size > 0 {
-    walk_closes(observations, observations[..1], observations[1..])
+// The observations can all be true, with `older` older than `younger` by exactly `gap`.
+spec fn allows_gap(observations: [Observation], older: Str, younger: Str, gap: Int) -> Bool {
+  any history: History {
+    history.fits(observations) and history.age(older) - history.age(younger) == gap
   }
 }
 
-// If every observation is followed, a chain can go on until it comes to one that it has used.
-proof fn walk_closes(observations: [Observation], chain: [Observation], unused: [Observation]) {
-  require every seen in observations { is_followed(seen, observations) }
-  require chain.size > 0 and is_chain(chain, chain[0].older(), chain[chain.size - 1].younger())
-  require is_drawn_from(chain, observations)
-  require every seen in observations { chain.has(seen) or unused.has(seen) }
-  require chain.size + unused.size <= observations.size <= Size.max_items()
+// A feature can be made younger by any amount, along with all that its chains lead to. That widens
+// the gap to any other feature.
+proof fn gap_can_widen(
+  observations: [Observation],
+  history: History,
+  older: Str,
+  younger: Str,
+  gap: Int,
+) {
+  require observations.size <= Size.max_items() and history.fits(observations)
+  require older.size <= Size.max_items() and younger.size <= Size.max_items()
+  require gap >= history.age(older) - history.age(younger)
+  claim allows_gap(observations, older, younger, gap)
+    or has_chain(observations, younger, older, observations.size)
+
+  prove is_drawn_from(observations[..0], observations)
+    and is_chain(observations[..0], younger, younger)
+
+  widens_past(observations, history, older, younger, gap, [younger], observations)
+}
+
+// Follows observations out of the features that have been reached, until none leads any further.
+// It uses each just once, so no chain is longer than the list.
+proof fn widens_past(
+  observations: [Observation],
+  history: History,
+  older: Str,
+  younger: Str,
+  gap: Int,
+  reached: [Text],
+  unused: [Observation],
+) {
+  require unused.size <= observations.size <= Size.max_items() and history.fits(observations)
+  require older.size <= Size.max_items() and younger.size <= Size.max_items()
+  require gap >= history.age(older) - history.age(younger)
+  require reached.has(younger) and is_drawn_from(unused, observations)
+  require every name in reached {
+    has_chain(observations, younger, name, observations.size - unused.size)
+  }
+
+  require every seen in observations {
+    unused.has(seen) or (reached.has(seen.subject) and reached.has(seen.object))
+  }
+
   decreases unused.size
-  claim has_loop(observations, observations.size)
+  claim allows_gap(observations, older, younger, gap)
+    or has_chain(observations, younger, older, observations.size)
 
-  last = chain[chain.size - 1]
-  if observations.first_where(next => next.older() == last.younger()) is some(next) {
-    if chain.find(next) is some(at) {
-      prove is_drawn_from(chain[at..], observations) and is_loop(chain[at..])
-    } else if unused.find(next) is some(at) {
-      walk_closes(observations, chain + [next], unused.without(at))
+  if unused.find_where(seen => leads_out(seen, reached)) is some(at) {
+    seen = unused[at]
+    (near, far) = if reached.has(seen.object) {
+      (seen.object, seen.subject)
+    } else {
+      (seen.subject, seen.object)
     }
+
+    chain_goes_on(observations, younger, near, seen, far, observations.size - unused.size)
+    widens_past(observations, history, older, younger, gap, reached + [far], unused.without(at))
+  } else if not reached.has(older) {
+    later = history.with_younger(reached, gap - (history.age(older) - history.age(younger)))
+    prove later.fits(observations)
+    prove later.age(older) - later.age(younger) == gap
   }
 }
 
-// A loop has to pass through the guess, and what follows the guess is a chain against it.
-proof fn loop_opens_at(observations: [Observation], guess: Observation, chain: [Observation]) {
-  require can_all_be_true(observations) and guess.older() != guess.younger()
-  require is_drawn_from(chain, observations + [guess]) and is_loop(chain)
-  require chain.size <= Size.max_items()
-  claim has_chain(observations, guess.younger(), guess.older())
+spec fn leads_out(seen: Observation, reached: [Text]) -> Bool {
+  reached.has(seen.object) != reached.has(seen.subject)
+    and (reached.has(seen.object) or seen.is_tie())
+}
 
-  if chain.find(guess) is some(at) {
-    rest = chain[at + 1..] + chain[..at]
+proof fn chain_goes_on(
+  observations: [Observation],
+  from: Str,
+  near: Str,
+  seen: Observation,
+  far: Str,
+  max_size: Int,
+) {
+  require has_chain(observations, from, near, max_size) and max_size < Size.max_items()
+  require observations.has(seen) and leads_from(seen, far) == near
+  claim has_chain(observations, from, far, max_size + 1)
 
-    // The rest of the loop leads back, but may pass through the guess again.
-    prove is_chain(rest, guess.younger(), guess.older())
-    opened = rest[..rest.find(guess) else rest.size]
-    prove is_drawn_from(opened, observations)
+  prove every chain: List<Observation> {
+    if is_drawn_from(chain, observations)
+        and is_chain(chain, from, near)
+        and chain.size <= max_size {
+      has_chain(observations, from, far, max_size + 1)
+    }
+  } by {
+    longer = chain + [seen]
+    prove longer[..chain.size] == chain
+    prove is_drawn_from(longer, observations) and is_chain(longer, from, far)
+  }
+}
+
+spec fn History.with_younger(self, features: [Text], amount: Int) -> History {
+  decreases features.size
+  claim every name: Text {
+    result.age(name) == @age(name) - if features.has(name) { amount } else { 0 }
+  }
+
+  last = features.last() else return self
+  rest = @with_younger(features[..features.size - 1], amount)
+  if last.size > Size.max_items() { return rest }  // No feature has so long a name.
+  History { ages: rest.ages.with_entry(last, Age { years: @age(last) - amount }) }
+}
+
+// A history that fits the rest can be stretched to fit the last observation too, unless a chain
+// leads back against it.
+proof fn last_fits_or_closes_loop(observations: [Observation], history: History) {
+  require 0 < observations.size <= Size.max_items()
+  require history.fits(observations[..observations.size - 1])
+  claim can_all_be_true(observations) or has_loop(observations, observations.size)
+
+  rest = observations[..observations.size - 1]
+  last = observations[observations.size - 1]
+  if history.bears_out(last) {
+    prove history.fits(observations)
   } else {
-    loop_is_impossible(chain)
+    is_turned = last.is_tie() and history.age(last.subject) < history.age(last.object)
+    (from, to) = if is_turned { (last.subject, last.object) } else { (last.object, last.subject) }
+    gap = if last.is_tie() { 0 } else { 1 }
+    gap_can_widen(rest, history, from, to, gap)
+    prove every later: History {
+      if later.fits(rest) and later.age(from) - later.age(to) == gap { later.fits(observations) }
+    }
+
+    prove every chain: List<Observation> {
+      if is_drawn_from(chain, rest) and is_chain(chain, to, from) and chain.size <= rest.size {
+        has_loop(observations, observations.size)
+      }
+    } by {
+      chain_dates_its_ends(chain, to, from, history)
+      closed = chain + [last]
+      prove closed[..chain.size] == chain
+      prove is_chain(closed, to, to)
+      prove is_drawn_from(closed, observations) and is_loop(closed)
+    }
   }
 }

@@ -175,15 +175,51 @@ spec fn peak(links: [Link], ranks: [Size], chain: [Size]) -> Int {
   if ranks[links[chain[last]].older] > ranks[links[chain[earlier]].older] { last } else { earlier }
 }
 
-// Any loop can be turned so that it starts there.
+// Any loop can be turned so that it starts there, and cut short where it first comes back.
 proof fn can_start_at_peak(links: [Link], ranks: [Size], chain: List<Size>) {
   require is_loop(links, chain) and chain.size <= Size.max_items()
+  require ties_are_level(links, ranks)
   require every link in links { link.older < ranks.size }
   claim any turned: List<Size> {
-    turned.size == chain.size and starts_at_peak(links, ranks, turned)
+    turned.size <= chain.size and starts_at_peak(links, ranks, turned)
   }
 
   at = peak(links, ranks, chain)
   turned = chain[at..] + chain[..at]
-  prove is_loop(links, turned)
+  loop_can_turn(links, chain, at)
+  if turned.find_where(number => not links[number].is_tie) is some(contact_at) {
+    can_start_at_contact(links, ranks, turned, contact_at)
+  }
+}
+
+// A tie leads to another feature of the highest rank, so the loop can be turned past it.
+proof fn can_start_at_contact(links: [Link], ranks: [Size], chain: List<Size>, contact_at: Int) {
+  require is_loop(links, chain) and chain.size <= Size.max_items()
+  require ties_are_level(links, ranks)
+  require every link in links { link.older < ranks.size }
+  require stays_below(links, ranks, chain, ranks[links[chain[0]].older])
+  require 0 <= contact_at < chain.size and not links[chain[contact_at]].is_tie
+  decreases contact_at
+  claim any turned: List<Size> {
+    turned.size <= chain.size and starts_at_peak(links, ranks, turned)
+  }
+
+  first = links[chain[0]]
+  if first.is_tie {
+    loop_can_turn(links, chain, 1)
+    can_start_at_contact(links, ranks, chain[1..] + chain[..1], contact_at - 1)
+  } else {
+    prove links[chain[chain.size - 1]].younger == first.older
+    if chain.find_where(number => links[number].younger == first.older) is some(end) {
+      prove is_loop(links, chain[..end + 1])
+      prove starts_at_peak(links, ranks, chain[..end + 1])
+    }
+  }
+}
+
+proof fn loop_can_turn(links: [Link], chain: [Size], at: Int) {
+  require is_loop(links, chain) and 0 <= at < chain.size
+  claim is_loop(links, chain[at..] + chain[..at])
+
+  prove every number in chain { (chain[at..] + chain[..at]).has(number) }
 }
