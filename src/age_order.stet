@@ -63,6 +63,8 @@ pub fn AgeOrder.new(notebook: Notebook) -> AgeOrder fails Conflict {
       and not can_all_be_true(conflict.observations)
   }
 
+  claim if fails conflict { starts_with_first_tie(conflict.observations, standing) }
+
   // No loop goes unreported, and none is shorter than the one that's reported.
   claim every other: List<Observation> {
     if is_drawn_from(other, standing) and is_loop(other) {
@@ -112,6 +114,17 @@ pub fn AgeOrder.new(notebook: Notebook) -> AgeOrder fails Conflict {
   AgeOrder { observations, numbers, links }
 }
 
+// If `cited` has ties, it starts with one, and the others come no earlier in `observations`.
+pub spec fn starts_with_first_tie(cited: [Observation], observations: [Observation]) -> Bool {
+  every seen in cited {
+    if seen.is_tie() {
+      cited[0].is_tie() and any at in 0..observations.size {
+        observations[at] == cited[0] and observations[at..].has(seen)
+      }
+    }
+  }
+}
+
 // Whether any observation names this feature, even one that has been withdrawn.
 pub fn AgeOrder.has_feature(self, name: Str) -> Bool { @numbers.has(name) }
 
@@ -139,6 +152,15 @@ pub fn AgeOrder.compare(self, first: Str, second: Str) -> Answer fails UnknownFe
         :same_age(cited) => if history.fits(cited) { history.age(first) == history.age(second) }
         :undetermined | :same_feature => true
       }
+    }
+  }
+
+  // An order only rests on a tie if the contacts alone would allow the opposite order.
+  claim if succeeds {
+    match result {
+      :older(cited) => if has_tie(cited) { allows_order(@contacts(), second, first) }
+      :younger(cited) => if has_tie(cited) { allows_order(@contacts(), first, second) }
+      :same_age(_) | :undetermined | :same_feature => true
     }
   }
 
@@ -195,6 +217,10 @@ pub spec fn AgeOrder.is_best_proof(self, cited: [Observation], from: Str, to: St
     }
 }
 
+pub spec fn AgeOrder.contacts(self) -> [Observation] {
+  @observations.filter(seen => not seen.is_tie())
+}
+
 pub spec fn AgeOrder.are_tied(self, first: Str, second: Str) -> Bool {
   any ties: List<Observation> {
     is_drawn_from(ties, @observations) and is_chain(ties, first, second) and not has_contact(ties)
@@ -227,6 +253,13 @@ fn AgeOrder.chain_between(self, from: Str, to: Str) -> List<Observation>? {
   }
 
   claim if result is not none { not allows_order(@observations, to, from) }
+  claim if result is some(cited) and has_tie(cited) { allows_order(@contacts(), to, from) }
+
+  prove every history: History {
+    if history.fits(@observations) { history.fits(@contacts()) }
+  }
+
+  proof evidence.only_chains_rule_out(@contacts(), to, from)
 
   prove every cited: List<Observation>, history: History {
     if is_chain(cited, from, to) and history.fits(cited) {

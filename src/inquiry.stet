@@ -1,6 +1,6 @@
 // One question about a field file, from what the user wrote to what they're told.
 import ./age_order { AgeOrder, Answer, Conflict, UnknownFeature, is_named_in }
-import ./evidence { History, can_all_be_true, has_contact, is_chain }
+import ./evidence { History, can_all_be_true, has_contact, has_tie, is_chain }
 import ./field_file { BadLine }
 import ./field_format { is_stated_in, is_well_formed, is_withdrawn_in }
 import ./notebook { Notebook, UnknownLabel }
@@ -159,8 +159,16 @@ spec fn Inquiry.supports_answer(self, first: Str, second: Str, answer: Answer) -
   }
 }
 
+// The chain puts the two in order, and only has a tie if no chain can do without one.
 spec fn Inquiry.supports_order(self, cited: [Observation], older: Str, younger: Str) -> Bool {
-  @counts_all(cited) and is_chain(cited, older, younger) and has_contact(cited)
+  @counts_all(cited)
+    and is_chain(cited, older, younger)
+    and has_contact(cited)
+    and every other: List<Observation> {
+      if has_tie(cited) and @counts_all(other) and is_chain(other, older, younger) {
+        has_tie(other)
+      }
+    }
 }
 
 spec fn Inquiry.allows_order(self, older: Str, younger: Str) -> Bool {
