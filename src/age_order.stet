@@ -85,7 +85,6 @@ pub fn AgeOrder.new(notebook: Notebook) -> AgeOrder fails Conflict {
   observations = notebook.standing()
   numbers = number_features(notebook.observations)
   links = Network(numbers.size, links_of(observations, numbers))
-  prove mirrors(observations, numbers, links.links)
   found = links.shortest_loop()
   prove every other: List<Observation> {
     if is_drawn_from(other, observations) and is_loop(other) {
@@ -255,10 +254,7 @@ fn AgeOrder.chain_between(self, from: Str, to: Str) -> List<Observation>? {
   claim if result is not none { not allows_order(@observations, to, from) }
   claim if result is some(cited) and has_tie(cited) { allows_order(@contacts(), to, from) }
 
-  prove every history: History {
-    if history.fits(@observations) { history.fits(@contacts()) }
-  }
-
+  // A tie is only cited if there's no chain of contacts, and then they allow the other order.
   proof evidence.only_chains_rule_out(@contacts(), to, from)
 
   prove every cited: List<Observation>, history: History {
@@ -330,8 +326,6 @@ fn links_of(observations: [Observation], numbers: Map<Text, Size>) -> List<Link>
   var links = List<Link>()
   links.reserve(observations.size)
   for source, seen in observations {
-    invariant mirrors(observations[..source], numbers, links)
-
     (older, younger, is_tie) = (numbers[seen.object], numbers[seen.subject], seen.is_tie())
     links.push(Link { older, younger, is_tie, source })
     if is_tie {

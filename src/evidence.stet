@@ -120,7 +120,6 @@ pub proof fn only_loops_are_impossible(observations: [Observation]) {
   } else {
     rest = observations[..observations.size - 1]
     only_loops_are_impossible(rest)
-    prove is_drawn_from(rest, observations)
     prove every history: History {
       if history.fits(rest) {
         can_all_be_true(observations) or has_loop(observations, observations.size)

@@ -113,7 +113,6 @@ pub fn Network.start_at_first_tie(self, chain: [Size]) -> List<Size> {
   ties = chain.filter(number => @links[number].is_tie)
   first = ties.min_by(number => @links[number].source) else return chain
   at = chain.find(first) else panic("the tie came from the chain")
-  proof loop_can_turn(@links, chain, at)
   chain[at..] + chain[..at]
 }
 
@@ -228,8 +227,6 @@ fn Network.spread(
     }
 
     for done, number in @leaving[feature] {
-      invariant has_grown(@links, limits.ties, old arrivals, arrivals, frontier, next, depth)
-
       invariant every i in 0..done {
         link = @links[@leaving[feature][i]]
         if limits.admit(link, @ranks) { arrivals.has(link.younger) }
@@ -257,7 +254,6 @@ fn Network.trace_back(self, arrivals: Map<Size, Arrival>, from: Size, last: Size
   var chain = List.filled(depth + 1, last)
   for at in reverse 0..depth {
     invariant every number in chain { number < @links.size }
-    invariant every number in chain { number == last or is_arrival(arrivals, number) }
     invariant arrivals.get(@links[chain[at]].older) is some(arrival) and arrival.depth == at
     invariant every i in at + 1..chain.size {
       @links[chain[i - 1]].younger == @links[chain[i]].older

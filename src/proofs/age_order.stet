@@ -64,11 +64,8 @@ proof fn links_have_chain(
   last = chain.size - 1
   (link, seen) = (links[chain[last]], cited[last])
   before = if runs_along(link, seen, numbers) { seen.object } else { seen.subject }
-  prove evidence.leads_from(seen, to) == before
   if last > 0 {
     links_have_chain(observations, numbers, links, chain[..last], cited[..last], from, before)
-  } else {
-    prove is_chain(cited[..last], from, before)
   }
 }
 
@@ -95,7 +92,6 @@ proof fn chain_has_links(
 
   (rest, seen) = (cited[..cited.size - 1], cited[cited.size - 1])
   before = if seen.subject == to { seen.object } else { seen.subject }
-  prove observations.has(seen) and is_chain(rest, from, before)
   found = links.find_where(link => {
     if seen.subject == to {
       runs_along(link, seen, numbers)
@@ -104,7 +100,6 @@ proof fn chain_has_links(
     }
   })
 
-  prove found is not none
   if found is some(number) {
     if rest.is_empty() {
       prove ties_match(links, [number], cited)

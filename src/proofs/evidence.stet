@@ -23,9 +23,6 @@ proof fn gap_can_widen(
   claim allows_gap(observations, older, younger, gap)
     or has_chain(observations, younger, older, observations.size)
 
-  prove is_drawn_from(observations[..0], observations)
-    and is_chain(observations[..0], younger, younger)
-
   widens_past(observations, history, older, younger, gap, [younger], observations)
 }
 
@@ -99,7 +96,6 @@ proof fn chain_goes_on(
   } by {
     longer = chain + [seen]
     prove longer[..chain.size] == chain
-    prove is_drawn_from(longer, observations) and is_chain(longer, from, far)
   }
 }
 
@@ -124,16 +120,11 @@ proof fn last_fits_or_closes_loop(observations: [Observation], history: History)
 
   rest = observations[..observations.size - 1]
   last = observations[observations.size - 1]
-  if history.bears_out(last) {
-    prove history.fits(observations)
-  } else {
+  if not history.bears_out(last) {
     is_turned = last.is_tie() and history.age(last.subject) < history.age(last.object)
     (from, to) = if is_turned { (last.subject, last.object) } else { (last.object, last.subject) }
     gap = if last.is_tie() { 0 } else { 1 }
     gap_can_widen(rest, history, from, to, gap)
-    prove every later: History {
-      if later.fits(rest) and later.age(from) - later.age(to) == gap { later.fits(observations) }
-    }
 
     prove every chain: List<Observation> {
       if is_drawn_from(chain, rest) and is_chain(chain, to, from) and chain.size <= rest.size {
@@ -142,9 +133,10 @@ proof fn last_fits_or_closes_loop(observations: [Observation], history: History)
     } by {
       chain_dates_its_ends(chain, to, from, history)
       closed = chain + [last]
-      prove closed[..chain.size] == chain
       prove is_chain(closed, to, to)
-      prove is_drawn_from(closed, observations) and is_loop(closed)
+
+      // If the chain were all ties, `last` would be a contact, or the history would bear it out.
+      prove is_loop(closed)
     }
   }
 }

@@ -186,7 +186,6 @@ proof fn can_start_at_peak(links: [Link], ranks: [Size], chain: List<Size>) {
 
   at = peak(links, ranks, chain)
   turned = chain[at..] + chain[..at]
-  loop_can_turn(links, chain, at)
   if turned.find_where(number => not links[number].is_tie) is some(contact_at) {
     can_start_at_contact(links, ranks, turned, contact_at)
   }
@@ -206,20 +205,8 @@ proof fn can_start_at_contact(links: [Link], ranks: [Size], chain: List<Size>, c
 
   first = links[chain[0]]
   if first.is_tie {
-    loop_can_turn(links, chain, 1)
     can_start_at_contact(links, ranks, chain[1..] + chain[..1], contact_at - 1)
-  } else {
-    prove links[chain[chain.size - 1]].younger == first.older
-    if chain.find_where(number => links[number].younger == first.older) is some(end) {
-      prove is_loop(links, chain[..end + 1])
-      prove starts_at_peak(links, ranks, chain[..end + 1])
-    }
+  } else if chain.find_where(number => links[number].younger == first.older) is some(end) {
+    prove is_loop(links, chain[..end + 1])
   }
-}
-
-proof fn loop_can_turn(links: [Link], chain: [Size], at: Int) {
-  require is_loop(links, chain) and 0 <= at < chain.size
-  claim is_loop(links, chain[at..] + chain[..at])
-
-  prove every number in chain { (chain[at..] + chain[..at]).has(number) }
 }
