@@ -37,7 +37,8 @@ An observation is a *tie*, which says that two features are the same age, or els
   with the one that comes first in the file, or was added to the notebook first.
 - A tie is cited as it was written, whichever way a chain crosses it.
 - Ties alone never conflict, even in a ring, repeated, or from a feature to itself.
-- A contact of a feature with itself, as in `A: dike cuts dike`, is accepted, and is a conflict of one.
+- A contact of a feature with itself, as in `A: dike cuts dike`, is accepted, and is a conflict of
+  one.
 - A feature compared with itself is neither older nor younger, even if it's tied to itself. That
   isn't "undetermined" or "the same age".
 - A feature whose observations are all withdrawn is still known, and is undetermined.

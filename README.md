@@ -29,6 +29,26 @@ While there's a conflict anywhere in the file, `compare` reports it and gives no
 can be repeated, and lasts for one run, since the command never changes the file. It exits with 0
 for an answer (including "undetermined"), 1 for a conflict, 2 for bad input and 3 if output was lost.
 
+## Ties
+
+A *tie* is your judgment that two features are the same age, such as an ash in a quarry and an ash
+in a cliff. The other observations are *contacts*. Order carries across a tie in both directions,
+and it's cited, counted and withdrawn as a contact is.
+
+    $ tmp/strata compare examples/sections.field shale limestone
+    shale is younger than limestone.
+      S1: south ash overlies limestone (superposition: limestone is older)
+      T1: north ash correlates south ash (correlation: same age)
+      N2: shale overlies north ash (superposition: north ash is older)
+
+    $ tmp/strata compare examples/sections.field "south ash" "north ash"
+    south ash is the same age as north ash.
+      T1: north ash correlates south ash (correlation: same age)
+
+Only ties make two features the same age, so the shale and the coal, which lie on that ash, are
+undetermined. An order is cited with a tie only if contacts alone don't prove it. Ties alone never
+conflict, but a wrong one can make a feature older than itself, and is then among those to recheck.
+
 ## The field file
 
 It's UTF-8 text, with one entry on a line.
@@ -38,6 +58,7 @@ It's UTF-8 text, with one entry on a line.
 | `S1: shale overlies sandstone` | Superposition: the shale is younger. |
 | `C1: "basalt dike" cuts shale` | Crosscutting: the dike is younger. |
 | `I1: conglomerate encloses pebble` | Inclusion: the pebble is older. |
+| `T1: ash correlates tuff` | Correlation: the two are the same age. |
 | `withdraw S1` | S1 no longer counts. This can go anywhere in the file. |
 | `# a note` | A comment, which can also end a line. It needs the space after the `#`. |
 
@@ -85,17 +106,26 @@ fn main() {
 
   match order.compare("sandstone", "dike") {
     :older(cited) | :younger(cited) => for seen in cited { Console.print("{seen}") }
+    :same_age(ties) => Console.print("the same age, by {ties.size} ties")
     :undetermined | :same_feature => Console.print("no order")
   }
 }
 ```
 
-An `AgeOrder` is a snapshot, so build another after changing the notebook.
+An `AgeOrder` is a snapshot, so build another after changing the notebook. Add a tie with the
+relation `:correlates`. `seen.is_tie()` tells a cited tie from a contact. Only a contact has an
+`older()` and a `younger()` feature, and asking a tie for one panics.
 
-A million observations take 1 to 5 seconds and about 540 MB. Finding the smallest conflict can still
-take quadratic time if several mistakes make overlapping conflicts. The slowest case that was tried,
-with 10 mistakes among 120,000 observations, took 9 seconds. So can the search for slips, among
-names that differ only in `ı` and `i`, or `ß` and `ss`: 2,000 such forms of one name took 4 seconds.
+A million observations take 1 to 5 seconds and 550 to 650 MB. Finding the smallest conflict can
+still take quadratic time if several mistakes make overlapping conflicts. The slowest case that was
+tried, with 10 mistakes among 120,000 observations, took 9 seconds. So can the search for slips,
+among names that differ only in `ı` and `i`, or `ß` and `ss`: 2,000 such forms of one name took 4
+seconds.
+
+A hundred boreholes of 1,000 beds, tied at every tenth bed, take 0.1 seconds, or up to 1.2 with a
+wrong tie. One mistake can cost a search from each borehole, so ten times as many boreholes are much
+slower with a wrong tie. The slowest that were tried took 6 seconds for 1,000 boreholes of 100 beds,
+and two and a half minutes for 1,000 of 1,000.
 
 ## What's proved
 
@@ -105,8 +135,12 @@ These hold for every call that returns. An observation *stands* until it's withd
 
 - There's an age order exactly when the standing observations can all be true. Otherwise there's a
   conflict, which is made of standing observations and can't be true, and every smaller set can be.
-- "Older" and "younger" cite a shortest chain of standing observations between the two features. No
-  ages that fit those observations put the two in another order.
+- A conflict is listed around its loop, and starts with its earliest tie if it has one.
+- "Older" and "younger" cite a chain of standing observations between the two features. No ages that
+  fit those observations put the two in another order. It's a shortest chain of contacts, unless the
+  contacts alone allow the opposite order, and then it's a shortest chain of any kind.
+- Two different features are "the same age" exactly when standing ties join them. It cites a
+  shortest chain of those ties, from the first to the second.
 - Two features are "undetermined" exactly when the standing observations allow both orders: some
   ages that fit them all make the first older, and others make the second older. A question is
   refused exactly when no observation names one of its features.
@@ -132,7 +166,8 @@ These hold for every call that returns. An observation *stands* until it's withd
 - An observation counts exactly when the file states it, and neither the file nor `--withdraw`
   withdraws its label. In those terms, a conflict is real and smallest, "no conflict" and answers
   are only given if all can be true, "older" and "younger" cite a chain between the features that
-  were asked about, and "undetermined" allows both orders.
+  were asked about, with a tie only if every such chain has one, "the same age" cites a chain of
+  ties between them, and "undetermined" allows both orders.
 - There's no finding unless every line can be read, no two of the file's features differ by a slip,
   and each `--withdraw` label is in the file. There's no answer about a feature that the file doesn't
   name.
@@ -141,8 +176,11 @@ These hold for every call that returns. An observation *stands* until it's withd
 
 ## What's only tested
 
-- That each relation points the right way, since the proofs take that as their definition. Answers
-  and conflicts are also compared with a model that tries every timeline of up to five features.
+- That each contact points the right way, and that only `correlates` is a tie, since the proofs take
+  that as their definition. Answers and conflicts are also compared with a model that tries every
+  timeline of up to five features, including those in which some formed together.
+- That a notebook keeps a file's observations in the file's order, so that a conflict's earliest tie
+  is the one that comes first in the file.
 - Which other characters count as blank, invisible, quotes or look-alikes. The proofs take those
   lists as given. The look-alikes are common ones and not all of Unicode's, and don't include `0`
   and `O`, or `1` and `l`.

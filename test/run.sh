@@ -43,8 +43,8 @@ started=$(date +%s)
 expect 1 "Conflict: these 30003 observations can't all be true." 30004 check boreholes
 [ $(($(date +%s) - started)) -lt 15 ] || { echo "one mistake took too long to find"; exit 1; }
 
-# A hundred boreholes of 1,000 beds, each tied to the next at every tenth bed. X1 is a wrong tie from
-# the bottom of the first to the top of the last, and X2 one that's out by ten beds.
+# A hundred boreholes of 1,000 beds, each tied to the next at every tenth bed. X1 is a wrong tie
+# from the bottom of the first to the top of the last, and X2 one that's out by ten beds.
 awk 'BEGIN {
   for (hole = 0; hole < 100; hole++) for (i = 0; i < 1000; i++) {
     if (i > 0) print "S" ++n ": " hole "-" i " overlies " hole "-" i - 1
