@@ -14,16 +14,19 @@ An observation is a *tie*, which says that two features are the same age, or els
 4. The set that I'm asked to recheck really contradicts itself, and no smaller set does.
 5. Every observation counts until I withdraw it. Withdrawing one removes only that one, and any
    conflict that remains is then reported.
-6. A label means one observation.
-7. In a field file, an invisible character, or a double quote or a comment that's stuck to a word,
-   never turns one of my features or labels into two.
-8. In a field file, a slip of case in a run of three or more letters, or a full stop, comma or
-   semicolon at the end of a name, never turns one of my features into two without my being told.
+6. A label means one observation, even across the files of one run.
+7. In a field file, or across the files of one run, an invisible character, or a double quote or a
+   comment that's stuck to a word, never turns one of my features or labels into two.
+8. In a field file, or across the files of one run, a slip of case in a run of three or more letters,
+   or a full stop, comma or semicolon at the end of a name, never turns one of my features into two
+   without my being told.
 9. The search for those slips changes nothing for a file that has no such pair of names. Two
    spellings are never merged, and neither is corrected.
 10. When there's no conflict, I'm told that two different features are the same age exactly when my
     standing ties join them, and the ties cited prove it.
 11. An order is cited with a tie only if contacts alone don't prove it.
+12. I get an answer only if every file that I named was read.
+13. A run without `--also` gives the answers and refusals that it did before there was one, as fast.
 
 ## Other rules that a user would notice
 - A file and a question always give the same answer. Which of several equally small conflicts or
@@ -43,6 +46,12 @@ An observation is a *tie*, which says that two features are the same age, or els
   isn't "undetermined" or "the same age".
 - A feature whose observations are all withdrawn is still known, and is undetermined.
 - A withdrawn label stays in use. Withdrawing it again does nothing, and an unknown one is an error.
+- With `--also`, a label that two files use is refused at the later one, even if the observations
+  are the same or it's withdrawn. So a file that's named twice is refused, if it has an observation.
+- Look-alikes and slips are refused across files as they are within one. With `--also`, the message
+  gives the file of each spelling, as in `on line 2 of north.field`.
+- Every file is read before any line is, so the first file that can't be read is reported ahead of a
+  bad line in any file.
 - In a field file and on the command line, names and labels that differ only in spacing, in how an
   accent was typed or in invisible characters are the same. Invisible ones, such as a zero-width
   space, a joiner or a byte order mark, are dropped. The library's own calls compare names exactly.
@@ -52,9 +61,9 @@ An observation is a *tie*, which says that two features are the same age, or els
 - A control character is refused even in a comment, where a lone CR could hide the next observation.
 - A comment is never refused for its words, since people comment out observations on purpose.
   So it can swallow something unnoticed. If files are joined, and the first ends in a comment with no
-  line ending, the second's first observation becomes part of that comment. `bed # 3` is read as
-  `bed`. And in `"dike  # width 6"`, the inch mark closes a quote that was left open, so the comment
-  becomes part of the name.
+  line ending, the second's first observation becomes part of that comment, which can't happen with
+  `--also`. `bed # 3` is read as `bed`. And in `"dike  # width 6"`, the inch mark closes a quote
+  that was left open, so the comment becomes part of the name.
 - A field file is also refused if two labels or two features, even withdrawn ones, differ only in a
   Cyrillic or Greek letter that looks Latin, a ligature (`œ` and `oe`), a Roman numeral (`Ⅱ` and
   `II`), a fullwidth or halfwidth form, the style of a dash or a quote, or quotes around the name
