@@ -63,9 +63,10 @@ pub BadLine is Shown {
 
 type Line = blank | observation(Observation) | withdrawal(Text)
 
-pub fn parse(text: Str) -> Notebook {
-  spec lines = text.lines()
+pub fn parse(text: Str) -> Notebook { parse_lines(text.lines()) }
 
+// The lines may come from several files. A refusal numbers them straight through.
+pub fn parse_lines(lines: [Str]) -> Notebook {
   // Each line's observation arrives unchanged, and no other does.
   claim if succeeds {
     every seen: Observation { result.observations.has(seen) == is_stated_in(lines, seen) }
@@ -95,7 +96,7 @@ pub fn parse(text: Str) -> Notebook {
   }
 
   var book = Notebook(), line_numbers = List<Int>(), withdrawals = List<(Int, Text)>()
-  for at, line in text.lines() {
+  for at, line in lines {
     invariant every seen: Observation {
       book.observations.has(seen) == is_stated_in(lines[..at], seen)
     }

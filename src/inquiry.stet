@@ -1,15 +1,16 @@
-// One question about a field file, from what the user wrote to what they're told.
+// One question about one or more field files, from what the user wrote to what they're told.
 import ./age_order { AgeOrder, Answer, Conflict, UnknownFeature, is_named_in }
 import ./evidence { History, can_all_be_true, has_contact, has_tie, is_chain }
 import ./field_file { BadLine }
 import ./field_format { is_stated_in, is_well_formed, is_withdrawn_in }
 import ./notebook { Notebook, UnknownLabel }
 import ./observation { Observation }
+import ./pool { Source }
 import ./slips { differ_by_slip }
 import ./spelling { tidied }
 
-// The file's text, the labels to withdraw besides those that it does, and the question, as typed.
-pub data Inquiry { text: Text, withdraw: List<Text>, question: Question }
+// The files, the labels to withdraw besides those that they do, and the question, as typed.
+pub data Inquiry { files: List<Source>, withdraw: List<Text>, question: Question }
 
 pub type Question = check | compare(first: Text, second: Text)
 
@@ -23,7 +24,7 @@ pub type Finding =
 pub fn Inquiry.outcome(self) -> Outcome fails BadLine | UnknownLabel | UnknownFeature {
   claim if succeeds { @is_settled_by(result) }
 
-  // It only refuses a line that's at fault, or a label or a feature that the file doesn't have.
+  // It only refuses a line that's at fault, or a label or a feature that no file has.
   claim if fails BadLine(bad) { @has_bad_line(bad) }
   claim if fails UnknownLabel(unknown) { @has_unknown_label(unknown.label) }
   claim if fails UnknownFeature(unknown) { @has_unknown_feature(unknown.name) }
@@ -37,10 +38,10 @@ fn Inquiry.notebook(self) -> Notebook {
   claim if fails BadLine(bad) { @has_bad_line(bad) }
   claim if fails UnknownLabel(unknown) { @has_unknown_label(unknown.label) }
 
-  var book = field_file.parse(@text)
+  var book = field_file.parse_lines(pool.lines(@files))
   for done, typed in @withdraw {
     invariant every seen: Observation {
-      book.observations.has(seen) == is_stated_in(@text.lines(), seen)
+      book.observations.has(seen) == is_stated_in(@lines(), seen)
     }
 
     invariant every each in @withdraw[..done] { @has_label(tidied(each)) }
@@ -68,10 +69,11 @@ fn Inquiry.finding_in(self, book: Notebook) -> Finding {
   }
 }
 
+spec fn Inquiry.lines(self) -> [Str] { @files.flat_map(file => file.text.lines()) }
+
 spec fn Inquiry.is_held_in(self, book: Notebook) -> Bool {
-  (every seen: Observation {
-    book.observations.has(seen) == is_stated_in(@text.lines(), seen)
-  }) and every label: Text { book.withdrawn.has(label) == @withdraws(label) }
+  (every seen: Observation { book.observations.has(seen) == is_stated_in(@lines(), seen) })
+    and every label: Text { book.withdrawn.has(label) == @withdraws(label) }
 }
 
 // Nothing that the user wrote was passed over, no slip made two features of one, the outcome lists
@@ -83,9 +85,9 @@ pub spec fn Inquiry.is_settled_by(self, outcome: Outcome) -> Bool {
     and every label: Text { outcome.withdrawn.has(label) == @withdraws(label) }
 }
 
-// Every line can be read, and every label that was typed is in the file.
+// Every line can be read, and every label that was typed is in one of the files.
 spec fn Inquiry.is_readable(self) -> Bool {
-  (every line in @text.lines() { is_well_formed(line) })
+  (every line in @lines() { is_well_formed(line) })
     and every typed in @withdraw { @has_label(tidied(typed)) }
 }
 
@@ -96,22 +98,22 @@ spec fn Inquiry.has_no_slips(self) -> Bool {
 }
 
 spec fn Inquiry.has_label(self, label: [u8]) -> Bool {
-  any seen: Observation { is_stated_in(@text.lines(), seen) and label == seen.label }
+  any seen: Observation { is_stated_in(@lines(), seen) and label == seen.label }
 }
 
 spec fn Inquiry.has_feature(self, name: Str) -> Bool {
   any seen: Observation {
-    is_stated_in(@text.lines(), seen) and (seen.subject == name or seen.object == name)
+    is_stated_in(@lines(), seen) and (seen.subject == name or seen.object == name)
   }
 }
 
 spec fn Inquiry.withdraws(self, label: Str) -> Bool {
-  is_withdrawn_in(@text.lines(), label) or any typed in @withdraw { tidied(typed) == label }
+  is_withdrawn_in(@lines(), label) or any typed in @withdraw { tidied(typed) == label }
 }
 
 // The user wrote this observation, and hasn't withdrawn it.
 spec fn Inquiry.counts(self, seen: Observation) -> Bool {
-  is_stated_in(@text.lines(), seen) and not @withdraws(seen.label)
+  is_stated_in(@lines(), seen) and not @withdraws(seen.label)
 }
 
 spec fn Inquiry.counts_all(self, cited: [Observation]) -> Bool {
@@ -178,8 +180,7 @@ spec fn Inquiry.allows_order(self, older: Str, younger: Str) -> Bool {
 }
 
 spec fn Inquiry.has_bad_line(self, bad: BadLine) -> Bool {
-  1 <= bad.number <= @text.lines().size
-    and field_file.is_at_fault(@text.lines(), bad.number - 1, bad.problem)
+  1 <= bad.number <= @lines().size and field_file.is_at_fault(@lines(), bad.number - 1, bad.problem)
 }
 
 spec fn Inquiry.has_unknown_label(self, label: Str) -> Bool {

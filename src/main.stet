@@ -1,12 +1,14 @@
-// The command `strata`, which loads a field file and prints what the library makes of it.
+// The command `strata`, which loads field files and prints what the library makes of them.
 import cli
 import io
 import system
 import ./inquiry { Inquiry, Outcome, Question }
+import ./pool { Source }
 import ./report
 
 // Works out the relative ages of rocks from the observations in a field file.
 data Options {
+  also: List<cli.File>,  // read this field file too, and pool the observations
   withdraw: List<Text>,  // leave out this observation, for this run only
   command: Command,
 }
@@ -15,7 +17,9 @@ type Command =
   | check(file: cli.File)  // report a smallest conflict, if there is one
   | compare(file: cli.File, first: Text, second: Text)  // say which feature is older, and why
 
-Options is cli.Cli { withdraw as "-w --withdraw LABEL", command as "COMMAND" }
+Options is cli.Cli {
+  also as "--also FILE", withdraw as "-w --withdraw LABEL", command as "COMMAND"
+}
 
 table Status  | exit_code: u8 {
   answered    | 0
@@ -30,16 +34,31 @@ fn Command.file(self) -> cli.File {
   }
 }
 
-// The outcome is right for this command line, and for what was read from the file that it names.
+fn Options.files(self) -> List<cli.File> { [@command.file()] + @also }
+
+// There's a source for each file that was named, in order, which holds what was read from it.
+spec fn were_read(named: [cli.File], files: [Source]) -> Bool {
+  files.size == named.size and every at, file in files {
+    any io.read_text(path, _) returned text { path == named[at].path() and file.text == text }
+  }
+}
+
+fn read_all(named: [cli.File]) -> List<Source> {
+  claim if succeeds { were_read(named, result) }
+
+  named.map(file => Source { name: file.text(), text: io.read_text(file.path()) })
+}
+
+// The outcome is right for this command line, and for what was read from every file that it names.
 spec fn is_right(outcome: Outcome, options: Options) -> Bool {
   question: Question = match options.command {
     :check(_) => :check
     :compare(_, first, second) => :compare(first, second)
   }
 
-  any io.read_text(path, _) returned text {
-    path == options.command.file().path()
-      and Inquiry { text, withdraw: options.withdraw, question }.is_settled_by(outcome)
+  any files: List<Source> {
+    were_read(options.files(), files)
+      and Inquiry { files, withdraw: options.withdraw, question }.is_settled_by(outcome)
   }
 }
 
@@ -51,8 +70,8 @@ fn run(options: Options) -> Outcome {
     :compare(_, first, second) => :compare(first, second)
   }
 
-  text = io.read_text(options.command.file().path())
-  Inquiry { text, withdraw: options.withdraw, question }.outcome()
+  files = read_all(options.files())
+  Inquiry { files, withdraw: options.withdraw, question }.outcome()
 }
 
 fn report_error(status: Status, message: Str) -> u8 {

@@ -475,3 +475,120 @@ test "withdrawing a line finds what deleting it would, however it was typed" (ro
     for cited in finding[1..] { expect plain.lines().has(cited.cut('(').0.trim()) }
   })
 }
+
+const north = """
+  # North quarry
+  N1: "north ash" overlies sandstone
+  N2: shale overlies "north ash"
+
+  """
+
+const south = """
+  # South cliff
+  S1: "south ash" overlies limestone
+  S2: coal overlies "south ash"
+
+  """
+
+fn with_outcrops(scene: fn()) {
+  with_tool(() => {
+    write_file("north.field", north)
+    write_file("south.field", south)
+    write_file("ties.field", "T1: \"north ash\" correlates \"south ash\"\n")
+    scene()
+  })
+}
+
+test "a proof runs through the files that are named, and no others" with scenarios {
+  stdout = """
+    shale is younger than limestone.
+      S1: south ash overlies limestone (superposition: limestone is older)
+      T1: north ash correlates south ash (correlation: same age)
+      N2: shale overlies north ash (superposition: north ash is older)
+
+    """
+
+  with_outcrops(() => {
+    question = "compare north.field shale limestone --also south.field"
+    expect run_command("{question} --also ties.field") == CommandResult { stdout }
+    expect run_command(question) == CommandResult {
+      stdout: "Undetermined: the observations don't put shale and limestone in order.\n",
+    }
+  })
+}
+
+test "every file's observations are counted, wherever --also is given" with scenarios {
+  line = each(
+    "check --also south.field north.field --also empty.field --also ties.field",
+    "--also south.field --also=ties.field check empty.field --also north.field",
+  )
+
+  empty = each("# East gully, not yet logged\n", "")
+  with_outcrops(() => {
+    write_file("empty.field", empty)
+    expect run_command(line) == CommandResult { stdout: "No conflict in 5 observations.\n" }
+  })
+}
+
+test "a conflict starts with the tie from the earliest file" with scenarios {
+  stdout = """
+    Conflict: these 4 observations can't all be true.
+      T2: coal correlates sandstone (correlation: same age)
+      N1: north ash overlies sandstone (superposition: sandstone is older)
+      T1: north ash correlates south ash (correlation: same age)
+      S2: coal overlies south ash (superposition: south ash is older)
+
+    """
+
+  line = each(
+    "check north.field --also guess.field --also south.field --also ties.field",
+    "--also ties.field check guess.field --also south.field --also north.field",
+  )
+
+  with_outcrops(() => {
+    write_file("guess.field", "T2: coal correlates sandstone\n")
+    expect run_command(line) == CommandResult { exit_code: 1, stdout }
+  })
+}
+
+test "a withdrawal reaches any file, and the command line's are listed last" with scenarios {
+  quarry = "withdraw I1\nS1: shale overlies sandstone\nS2: sandstone overlies shale\n"
+  road = "C1: dike cuts shale\nC2: dike cuts sandstone\nI1: sandstone encloses dike\nwithdraw S2\n"
+  stdout = """
+    Withdrawn: I1, S2, C2
+    dike is younger than sandstone.
+      S1: shale overlies sandstone (superposition: sandstone is older)
+      C1: dike cuts shale (crosscutting: shale is older)
+
+    """
+
+  with_tool(() => {
+    write_file("quarry.field", quarry)
+    write_file("road.field", road)
+    expect run_command("compare quarry.field dike sandstone --withdraw C2 --also road.field")
+      == CommandResult { stdout }
+  })
+}
+
+test "a comment that ends one file doesn't swallow the next file's first line" with scenarios {
+  with_tool(() => {
+    write_file("first", "A: a cuts b  # no line ending")
+    write_file("second", "\u{feff}B: b cuts a\r\n")
+    expect run_command("check first --also second")
+      == CommandResult { exit_code: 1, stdout: two_cuts }
+  })
+}
+
+test "there's no answer unless every file was read" with scenarios {
+  line = each(
+    "compare north.field shale sandstone --also lost.field",
+    "check lost.field --also north.field",
+    "check muddle --also lost.field --also ties.field --also gone.field",
+    "check bad --also lost.field",
+  )
+
+  with_outcrops(() => {
+    write_file("bad", "shale")
+    expect run_command(line) == refusal("\"lost.field\": no such file or folder")
+  })
+}
