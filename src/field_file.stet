@@ -31,26 +31,29 @@ pub type Problem =
   | unknown_label(UnknownLabel)
 
 pub Problem is Shown {
-  fn text(self) -> Text {
-    match self {
-      :malformed => "expected `LABEL: FEATURE RELATION FEATURE` or `withdraw LABEL`, "
-        + "with quotes around a name that has spaces"
-      :unknown_relation(word) =>
-        "\"{word}\" isn't one of {Relation.all.map(each => each.name).join(", ")}"
-      :unclosed_quote => "a quote isn't closed"
-      :stray_quote => "a quote is out of place: use a pair of straight ones, around the whole name"
-      :blank_name => "a name is blank"
-      :joined_hash => "put spaces around a # that starts a comment, "
-        + `or quotes around a word that has one, as in "bed #3" or "S#1:"`
-      :control_character => "there's a control character"
-      :look_alike(name, earlier, earlier_line) =>
-        "\"{name}\" looks like \"{earlier}\" on line {earlier_line}, but has other characters"
-      :slip(name, earlier, earlier_line) =>
-        "\"{name}\" differs from \"{earlier}\" on line {earlier_line} only in case or final "
-          + "punctuation: spell them the same, or rename one if they're two features"
-      :label_in_use(reason) => "{reason}"
-      :unknown_label(reason) => "{reason}"
-    }
+  fn text(self) -> Text { @worded(number => "line {number}") }
+}
+
+// `name_line` says how to refer to another line, given its number.
+internal fn Problem.worded(self, name_line: fn(Int) -> Text) -> Text {
+  match self {
+    :malformed => "expected `LABEL: FEATURE RELATION FEATURE` or `withdraw LABEL`, "
+      + "with quotes around a name that has spaces"
+    :unknown_relation(word) =>
+      "\"{word}\" isn't one of {Relation.all.map(each => each.name).join(", ")}"
+    :unclosed_quote => "a quote isn't closed"
+    :stray_quote => "a quote is out of place: use a pair of straight ones, around the whole name"
+    :blank_name => "a name is blank"
+    :joined_hash => "put spaces around a # that starts a comment, "
+      + `or quotes around a word that has one, as in "bed #3" or "S#1:"`
+    :control_character => "there's a control character"
+    :look_alike(name, earlier, earlier_line) =>
+      "\"{name}\" looks like \"{earlier}\" on {name_line(earlier_line)}, but has other characters"
+    :slip(name, earlier, earlier_line) =>
+      "\"{name}\" differs from \"{earlier}\" on {name_line(earlier_line)} only in case or final "
+        + "punctuation: spell them the same, or rename one if they're two features"
+    :label_in_use(reason) => "{reason}"
+    :unknown_label(reason) => "{reason}"
   }
 }
 

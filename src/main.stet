@@ -2,6 +2,7 @@
 import cli
 import io
 import system
+import ./field_file { BadLine }
 import ./inquiry { Inquiry, Outcome, Question }
 import ./pool { Source }
 import ./report
@@ -26,6 +27,13 @@ table Status  | exit_code: u8 {
   conflict    | 1
   bad_input   | 2
   output_lost | 3
+}
+
+// A bad line, put into words while the files that it points into are at hand.
+type RefusedLine { message: Text }
+
+RefusedLine is Shown {
+  fn text(self) -> Text { @message }
 }
 
 fn Command.file(self) -> cli.File {
@@ -71,7 +79,10 @@ fn run(options: Options) -> Outcome {
   }
 
   files = read_all(options.files())
-  Inquiry { files, withdraw: options.withdraw, question }.outcome()
+  inquiry = Inquiry { files, withdraw: options.withdraw, question }
+  inquiry.outcome() catch BadLine(bad) {
+    fail RefusedLine { message: report.bad_line(bad, inquiry.files) }
+  }
 }
 
 fn report_error(status: Status, message: Str) -> u8 {

@@ -592,3 +592,88 @@ test "there's no answer unless every file was read" with scenarios {
     expect run_command(line) == refusal("\"lost.field\": no such file or folder")
   })
 }
+
+test "a refusal gives the file as it was typed, and the line within it" with scenarios {
+  with_outcrops(() => {
+    write_file("north.field", north + "withdraw X9\n")
+    expect run_command("check north.field --also south.field")
+      == refusal("north.field: line 4: no observation has the label \"X9\"")
+    for name in ["south.field", "./south.field", "south cliff.field"] {
+      write_file(name.trim_prefix("./"), "# South cliff\nS1: \"south ash overlies limestone\n")
+      expect run_command("check ties.field --also '{name}'")
+        == refusal("{name}: line 2: a quote isn't closed")
+    }
+
+    expect run_command("check ties.field --also outcrop -w X9")
+      == refusal("no observation has the label \"X9\"")
+  })
+}
+
+test "two files can't share a label" with scenarios {
+  with_outcrops(() => {
+    expect run_command("check outcrop --also north.field --also south.field -w S1")
+      == refusal("south.field: line 2: the label \"S1\" is already in use")
+    expect run_command("check north.field --also north.field")
+      == refusal("north.field: line 2: the label \"N1\" is already in use")
+  })
+}
+
+test "a slip or a look-alike across files is refused, with both places" with scenarios {
+  with_outcrops(() => {
+    line = "check ties.field --also north.field --also east.field"
+    write_file("east.field", "E1: sandstone overlies Shale\n")
+    expect run_command(line) == refusal(
+      `east.field: line 1: "Shale" differs from "shale" on line 3 of north.field only in case or `
+        + "final punctuation: spell them the same, or rename one if they're two features"
+    )
+
+    write_file("east.field", "\n\u{39d}1: till overlies shale\n")
+    expect run_command(line) == refusal(
+      "east.field: line 2: \"\u{39d}1\" looks like \"N1\" on line 2 of north.field, "
+        + "but has other characters"
+    )
+  })
+}
+
+// What follows a line: more of its file, or else the file's end, with or without a line ending.
+type Seam = same_file | new_file | new_file_unended | empty_file_between
+
+type Entry = states(Rock, Relation, Rock) | withdraws(u8) | comment | unreadable
+type Entries = List<(Entry, Seam)> where 1 <= it.size <= 10
+
+test "several files give what one would, but for where a bad line is" (entries: Entries)
+    with scenarios {
+  has_faults = each(false, true)
+  var joined = "", texts: List<Text> = ["", ""], places = List<Text>(), number = 0
+  for at, (entry, seam) in entries {
+    line: Text = match entry {
+      :states(subject, relation, object) => "L{at}: {subject.name} {relation.name} {object.name}"
+      :withdraws(other) if has_faults or entries[Int(other) % entries.size].0 is :states(_, _, _) =>
+        "withdraw L{Int(other) % entries.size}"
+      :unreadable if has_faults => "shale"
+      else => "# a note"
+    }
+
+    number += 1
+    places.push("f{texts.size - 1}: line {number}:")
+    joined.add("{line}\n")
+    texts[texts.size - 1].add(if seam is :new_file_unended { line } else { "{line}\n" })
+    if seam is :empty_file_between { texts.push("") }
+    if seam is not :same_file {
+      texts.push("")
+      number = 0
+    }
+  }
+
+  with_tool(() => {
+    write_file("joined", joined)
+    var wanted = run_command("check joined")
+    for at, place in places {
+      wanted.stderr = wanted.stderr.replace("strata: line {at + 1}:", "strata: {place}")
+    }
+
+    names = List.filled_by(texts.size, at => "f{at}")
+    for at, text in texts { write_file(names[at], text) }
+    expect run_command("check {names.join(" --also ")}") == wanted
+  })
+}

@@ -1,7 +1,9 @@
 // The words in which the command gives its results.
 import ./age_order { Answer, Conflict }
+import ./field_file { BadLine }
 import ./inquiry { Outcome }
 import ./observation { Observation }
+import ./pool { Source }
 
 pub fn text(outcome: Outcome) -> Text {
   withdrawals(outcome.withdrawn) + match outcome.finding {
@@ -9,6 +11,19 @@ pub fn text(outcome: Outcome) -> Text {
     :no_conflict(observation_count) => no_conflict(observation_count)
     :answer(first, second, found) => answer(first, second, found)
   }
+}
+
+// If there are several files, each line is given by its file and its number within that file.
+pub fn bad_line(bad: BadLine, files: [Source]) -> Text {
+  if files.size == 1 { return "{bad}" }
+
+  problem = bad.problem.worded(number => {
+    earlier = pool.place_of(files, number)
+    "line {earlier.number} of {files[earlier.file].name}"
+  })
+
+  place = pool.place_of(files, bad.number)
+  "{files[place.file].name}: line {place.number}: {problem}"
 }
 
 // Heads each report, so that nobody forgets what it leaves out.
