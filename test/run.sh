@@ -29,6 +29,14 @@ expect 1 "Conflict: these 4 observations can't all be true." 5 check mistaken
 expect 1 'Withdrawn: X2' 200003 check mistaken -w X2
 expect 0 'Withdrawn: X2, S9' 199993 compare mistaken bed10 bed0 -w X2 -w S9
 
+# The same, in 1,001 files.
+split -l 200 -a 3 mistaken part
+others=$(for name in part*; do [ "$name" = partaaa ] || echo "--also=$name"; done)
+expect 1 "Conflict: these 4 observations can't all be true." 5 check partaaa $others
+expect 0 'Withdrawn: X2, S9' 199993 compare partaaa bed10 bed0 -w X2 -w S9 $others
+expect 2 'strata: ./column: line 1: the label "S0" is already in use' 1 \
+  check partaaa $others --also ./column
+
 # Two boreholes that are correlated all the way, and logged from the top down. One mistake puts the
 # basement on the soil. This takes under a second, unless every bed starts a search of its own.
 awk 'BEGIN {
@@ -86,6 +94,9 @@ expect 2 "$slip: spell them the same, or rename one if they're two features" 1 c
 
 printf 'S1: gr\350s overlies shale\n' > latin1
 expect 2 "strata: \"latin1\": it isn't UTF-8 text" 1 check latin1
+expect 2 "strata: \"latin1\": it isn't UTF-8 text" 1 check column --also latin1
+mkdir folder
+expect 2 "strata: \"folder\": it's a folder" 1 check column --also folder
 
 if [ -w /dev/full ]; then
   code=0
