@@ -69,7 +69,7 @@ fn Inquiry.finding_in(self, book: Notebook) -> Finding {
   }
 }
 
-spec fn Inquiry.lines(self) -> [Str] { @files.flat_map(file => file.text.lines()) }
+spec fn Inquiry.lines(self) -> [Str] { pool.lines_of(@files) }
 
 spec fn Inquiry.is_held_in(self, book: Notebook) -> Bool {
   (every seen: Observation { book.observations.has(seen) == is_stated_in(@lines(), seen) })

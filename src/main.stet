@@ -65,7 +65,7 @@ spec fn is_right(outcome: Outcome, options: Options) -> Bool {
   }
 
   any files: List<Source> {
-    were_read(options.files(), files)
+    were_read([options.command.file()] + options.also, files)
       and Inquiry { files, withdraw: options.withdraw, question }.is_settled_by(outcome)
   }
 }
