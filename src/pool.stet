@@ -34,6 +34,7 @@ pub fn place_of(files: [Source], pooled_number: Int) -> Place {
 
   var number = pooled_number
   for at, file in files {
+    // `number` counts from the top of this file.
     invariant number >= 1 and lines_of(files[..at]).size + number == pooled_number
 
     count = file.text.lines().size
