@@ -2,7 +2,7 @@
 
 A Stet library that works out which rocks are older from labeled field observations, and cites the
 ones that prove it. If they can't all be true, it gives a smallest set to recheck. A small command,
-`strata`, asks these questions of a field file.
+`strata`, asks these questions of one or more field files.
 
 ## The command
 
@@ -49,6 +49,25 @@ Only ties make two features the same age, so the shale and the coal, which lie o
 undetermined. An order is cited with a tie only if contacts alone don't prove it. Ties alone never
 conflict, but a wrong one can make a feature older than itself, and is then among those to recheck.
 
+## Several files
+
+`--also FILE` pools another file's observations with the first's, for `check` or `compare`. It can
+be repeated, and can go wherever `--withdraw` can.
+
+    $ tmp/strata compare examples/north.field shale limestone --also examples/south.field --also examples/ties.field
+    shale is younger than limestone.
+      S1: south ash overlies limestone (superposition: limestone is older)
+      T1: north ash correlates south ash (correlation: same age)
+      N2: shale overlies north ash (superposition: north ash is older)
+
+- A name is the same feature in every file, and a `withdraw` line can name an observation in any of
+  them. So two files can't share a label, and look-alikes and slips are refused across files too.
+- The first file comes first, and then the others in the order given. That settles which tie a
+  conflict starts with, and the order of "Withdrawn:", which ends with the command line's labels.
+- A refusal of a line gives its file and its number there, as in
+  `strata: south.field: line 2: a quote isn't closed`. If any file can't be read, it's named, and
+  there's no answer.
+
 ## The field file
 
 It's UTF-8 text, with one entry on a line.
@@ -64,8 +83,8 @@ It's UTF-8 text, with one entry on a line.
 
 Each observation needs its own label. Put straight quotes around a name that has spaces or a `#`.
 Around a label, they take in its colon, as in `"S#1:"`. Any line that can't be read is an error,
-with its number. Before you join files, see that each one ends with a line ending, or a closing
-comment will swallow the next file's first line.
+with its number. If you join files yourself, and not with `--also`, see that each one ends with a
+line ending, or a closing comment will swallow the next file's first line.
 
 One feature under two spellings could hide a conflict. So invisible characters are ignored, and a
 file is refused if a name has a stray quote (`b"`), or only looks like another, as with a Latin and
@@ -161,32 +180,36 @@ These hold for every call that returns. An observation *stands* until it's withd
   no line has, has a look-alike of another name in the file, or has a feature that differs from
   another by a slip.
 
-**The command** (src/inquiry.stet and src/main.stet)
+**The command** (src/pool.stet, src/inquiry.stet and src/main.stet)
 
-- An observation counts exactly when the file states it, and neither the file nor `--withdraw`
+- An observation counts exactly when one of the files states it, and no file and no `--withdraw`
   withdraws its label. In those terms, a conflict is real and smallest, "no conflict" and answers
   are only given if all can be true, "older" and "younger" cite a chain between the features that
   were asked about, with a tie only if every such chain has one, "the same age" cites a chain of
   ties between them, and "undetermined" allows both orders.
-- There's no finding unless every line can be read, no two of the file's features differ by a slip,
-  and each `--withdraw` label is in the file. There's no answer about a feature that the file doesn't
-  name.
-- If it exits with 0 or 1, other than to show its help, it has printed the report of such a finding
-  for the file that was named, and nothing else, and 1 means a conflict. It never changes a file.
+- There's no finding unless every line can be read, no two features in any of the files differ by a
+  slip, and each `--withdraw` label is in one of the files. There's no answer about a feature that no
+  file names.
+- The pooled lines are just the files' lines, and each is traced back to its own file and its number
+  there. Putting that place into a refusal is only tested.
+- If it exits with 0 or 1, other than to show its help, it has read every file that was named, and
+  printed the report of such a finding for them all, and nothing else, and 1 means a conflict. It
+  never changes a file.
 
 ## What's only tested
 
 - That each contact points the right way, and that only `correlates` is a tie, since the proofs take
   that as their definition. Answers and conflicts are also compared with a model that tries every
   timeline of up to five features, including those in which some formed together.
-- That a notebook keeps a file's observations in the file's order, so that a conflict's earliest tie
-  is the one that comes first in the file.
+- That a notebook keeps observations and withdrawals in the order of the files and their lines, so
+  that a conflict's earliest tie is the one that comes first there, and "Withdrawn:" is in order.
 - Which other characters count as blank, invisible, quotes or look-alikes. The proofs take those
   lists as given. The look-alikes are common ones and not all of Unicode's, and don't include `0`
   and `O`, or `1` and `l`.
 - Which pairs of names differ by a slip. The proofs show that no such pair is missed or made up, but
   take the definition as given. It's tried on every letter that has a case in Unicode.
 - Turning the command line into options, and a finding into words (src/report.stet). That includes
-  the count in "No conflict", and which complaint a badly formed line gets.
+  the count in "No conflict", which complaint a badly formed line gets, and the file's name in a
+  refusal.
 - When the command exits with 2 or 3, and its speed.
 - That calls finish and don't panic. Indexes and sums are checked at run time where they aren't proved.

@@ -1,0 +1,3 @@
+# South cliff
+S1: "south ash" overlies limestone
+S2: coal overlies "south ash"

@@ -1,0 +1,1 @@
+T1: "north ash" correlates "south ash"
