@@ -155,18 +155,22 @@ These hold for every call that returns. An observation *stands* until it's withd
 - There's an age order exactly when the standing observations can all be true. Otherwise there's a
   conflict, which is made of standing observations and can't be true, and every smaller set can be.
 - A conflict is listed around its loop, and starts with its earliest tie if it has one.
-- "Older" and "younger" cite a chain of standing observations between the two features. No ages that
-  fit those observations put the two in another order. It's a shortest chain of contacts, unless the
-  contacts alone allow the opposite order, and then it's a shortest chain of any kind.
+- "Older" and "younger" cite a chain of standing observations that proves the order. If contacts
+  alone prove it, that's a shortest chain of contacts. Otherwise it's a shortest chain of any kind.
 - Two different features are "the same age" exactly when standing ties join them. It cites a
   shortest chain of those ties, from the first to the second.
 - Two features are "undetermined" exactly when the standing observations allow both orders: some
-  ages that fit them all make the first older, and others make the second older. A question is
-  refused exactly when no observation names one of its features.
+  ages that fit them all make the first older, and others make the second older.
+- A question is refused exactly when it's about a feature that no observation names, not even a
+  withdrawn one.
 - An observation is refused exactly when its label is in use. Once added, it's never erased or
   changed, and stands until `withdraw` is called with its label.
 
 **Reading a field file** (src/field_file.stet, against the format in src/field_format.stet)
+
+These are proved of the code that reads a file's lines into a notebook. That the library's
+`strata.parse` gives that code every line, and returns its result unchanged, is only tested.
+Names that are passed to `Notebook.add` aren't tidied, or checked for look-alikes or slips.
 
 - The notebook has exactly the observations that the lines state, and has withdrawn exactly the
   labels that they withdraw. Only blank lines and comments are passed over.
@@ -182,19 +186,21 @@ These hold for every call that returns. An observation *stands* until it's withd
 
 **The command** (src/pool.stet, src/inquiry.stet and src/main.stet)
 
-- An observation counts exactly when one of the files states it, and no file and no `--withdraw`
-  withdraws its label. In those terms, a conflict is real and smallest, "no conflict" and answers
-  are only given if all can be true, "older" and "younger" cite a chain between the features that
-  were asked about, with a tie only if every such chain has one, "the same age" cites a chain of
-  ties between them, and "undetermined" allows both orders.
-- There's no finding unless every line can be read, no two features in any of the files differ by a
+Here an observation stands if one of the files states it, and no file or `--withdraw` withdraws it.
+
+- A conflict is made of standing observations and can't be true, and every smaller set can be. "No
+  conflict" and answers are only given if the standing observations can all be true.
+- "Older" and "younger" cite a chain of standing observations between the features that were asked
+  about, with a tie only if contacts alone don't prove the order. "The same age" cites a chain of
+  standing ties between them, and "undetermined" means that either could be the older.
+- There's no result unless every line can be read, no two features in any of the files differ by a
   slip, and each `--withdraw` label is in one of the files. There's no answer about a feature that no
   file names.
-- The pooled lines are just the files' lines, and each is traced back to its own file and its number
-  there. Putting that place into a refusal is only tested.
-- If it exits with 0 or 1, other than to show its help, it has read every file that was named, and
-  printed the report of such a finding for them all, and nothing else, and 1 means a conflict. It
-  never changes a file.
+- Pooling files loses no line and adds none, and each line is traced back to its own file and its
+  number there. Putting that place into a refusal is only tested.
+- If it exits with 0 or 1, other than to show its help, it has read every file that was named. It
+  has printed its report of the result for them all, and nothing else, and 1 means a conflict.
+- It never changes a file.
 
 ## What's only tested
 
@@ -208,8 +214,11 @@ These hold for every call that returns. An observation *stands* until it's withd
   and `O`, or `1` and `l`.
 - Which pairs of names differ by a slip. The proofs show that no such pair is missed or made up, but
   take the definition as given. It's tried on every letter that has a case in Unicode.
-- Turning the command line into options, and a finding into words (src/report.stet). That includes
-  the count in "No conflict", which complaint a badly formed line gets, and the file's name in a
-  refusal.
-- When the command exits with 2 or 3, and its speed.
+- That the command passes on the library's shortest chain and its order for a conflict, and refuses
+  repeated labels and look-alikes across files.
+- Turning the command line into options, and a result into words (src/report.stet). That includes
+  printing "older" and "younger" the right way round, the count in "No conflict", which complaint a
+  badly formed line gets, and the file's name in a refusal.
+- That the command exits with 2 only for bad input, and with 3 only if output was lost.
+- Its speed.
 - That calls finish and don't panic. Indexes and sums are checked at run time where they aren't proved.
