@@ -272,6 +272,69 @@ test "ties alone never conflict, and each is counted" with scenarios {
   })
 }
 
+// Three boreholes of five beds, each tied to the one before at `tied_beds`.
+fn three_boreholes(tied_beds: [Int]) -> Text {
+  var text = ""
+  for hole in 1..=3 {
+    for bed in 1..=5 {
+      name = "{hole}-{bed}"
+      if bed > 1 { text.add("S{name}: {name} overlies {hole}-{bed - 1}\n") }
+      if hole > 1 and tied_beds.has(bed) {
+        text.add("T{name}: {name} correlates {hole - 1}-{bed}\n")
+      }
+    }
+  }
+
+  text
+}
+
+test "of two wrong ties among boreholes, the smaller conflict comes first" with scenarios {
+  smaller = """
+    Conflict: these 3 observations can't all be true.
+      X2: 1-2 correlates 1-4 (correlation: same age)
+      S1-3: 1-3 overlies 1-2 (superposition: 1-2 is older)
+      S1-4: 1-4 overlies 1-3 (superposition: 1-3 is older)
+
+    """
+
+  larger = """
+    Withdrawn: X2
+    Conflict: these 5 observations can't all be true.
+      X1: 3-1 correlates 3-5 (correlation: same age)
+      S3-2: 3-2 overlies 3-1 (superposition: 3-1 is older)
+      S3-3: 3-3 overlies 3-2 (superposition: 3-2 is older)
+      S3-4: 3-4 overlies 3-3 (superposition: 3-3 is older)
+      S3-5: 3-5 overlies 3-4 (superposition: 3-4 is older)
+
+    """
+
+  with_tool(() => {
+    mistakes = "X1: 3-1 correlates 3-5\nX2: 1-2 correlates 1-4\n"
+    write_file("tops", three_boreholes([1, 2, 3, 4, 5]) + mistakes)
+    expect run_command("check tops") == CommandResult { exit_code: 1, stdout: smaller }
+    expect run_command("check tops --withdraw X2") == CommandResult { exit_code: 1, stdout: larger }
+  })
+}
+
+test "boreholes that are tied at their ends only order the beds that a chain joins" with scenarios {
+  stdout = """
+    3-3 is younger than 1-1.
+      T2-1: 2-1 correlates 1-1 (correlation: same age)
+      T3-1: 3-1 correlates 2-1 (correlation: same age)
+      S3-2: 3-2 overlies 3-1 (superposition: 3-1 is older)
+      S3-3: 3-3 overlies 3-2 (superposition: 3-2 is older)
+
+    """
+
+  with_tool(() => {
+    write_file("row", three_boreholes([1, 5]))
+    expect run_command("compare row 3-3 1-1") == CommandResult { stdout }
+    expect run_command("compare row 3-4 2-2") == CommandResult {
+      stdout: "Undetermined: the observations don't put 3-4 and 2-2 in order.\n",
+    }
+  })
+}
+
 const two_cuts = """
   Conflict: these 2 observations can't all be true.
     A: a cuts b (crosscutting: b is older)

@@ -1,0 +1,32 @@
+#!/bin/sh
+# One mistake in a large survey has to be found within ten seconds. That's counted in the processor's
+# time, so that a busy machine doesn't fail the test.
+set -e
+
+here=$(cd "$(dirname "$0")" && pwd)
+
+# Takes the settings for survey.awk, and expects a conflict that has the mistake in it.
+check() {
+  settings="$*"
+  for setting; do shift; set -- "$@" -v "$setting"; done
+  awk "$@" -f "$here/survey.awk" > survey
+  code=0
+  (ulimit -t 10; exec "$PROGRAM" check survey > out) || code=$?
+  [ "$code" = 1 ] && grep -q '^  X1:' out || fail "no conflict with X1 in time (exit code $code)"
+}
+
+fail() { echo "$settings: $1"; exit 1; }
+
+labels() { sed -n 's/^  \([^:]*\):.*/\1/p' out | LC_ALL=C sort | tr '\n' ' '; }
+
+for order in forward reversed shuffled; do
+  # A wrong contact among many short boreholes.
+  for hole in 20000 10000 1; do
+    check holes=20000 beds=5 gap=1 order=$order "mistake=$hole-1 overlies $hole-5"
+    [ "$(labels)" = "S$hole-2 S$hole-3 S$hole-4 S$hole-5 X1 " ] || fail "listed $(labels)"
+  done
+
+  # A wrong tie among many long ones.
+  check holes=1000 beds=1000 gap=10 order=$order "mistake=1-1 correlates 1000-991"
+  [ "$(labels | wc -w)" -eq 1990 ] || fail "listed $(labels | wc -w) observations"
+done
