@@ -103,7 +103,7 @@ pub fn AgeOrder.new(notebook: Notebook) -> AgeOrder fails Conflict {
   }
 
   if found is some(shortest) {
-    chain = links.start_at_first_tie(shortest)
+    chain = links.turn_to_start(shortest)
     cited = cite(observations, links.links, chain)
     proof links_have_loop(observations, numbers, links.links, chain, cited)
     proof evidence.loop_is_impossible(cited)

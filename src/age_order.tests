@@ -164,6 +164,32 @@ test "a contact between two tied features is a conflict of two" {
   expect conflict_in(book) == "S1 T1"
 }
 
+test "among many boreholes, the smallest conflict is found with several mistakes or with one" {
+  var book = Notebook()
+  for hole in 1..=20 {
+    for bed in 1..=5 {
+      name = "{hole}-{bed}"
+      if bed > 1 {
+        book.add(Observation("S{name}", name, :overlies, "{hole}-{bed - 1}"))
+      }
+
+      if hole > 1 {
+        book.add(Observation("T{name}", name, :correlates, "{hole - 1}-{bed}"))
+      }
+    }
+  }
+
+  relation: Relation = each(:overlies, :correlates)
+  book.add(Observation("X1", "20-1", relation, "20-5"))
+  book.add(Observation("X2", "1-1", relation, "1-4"))
+  book.add(Observation("X3", "9-2", relation, "9-4"))
+  expect conflict_in(book) == "S9-3 S9-4 X3"
+  book.withdraw("X3")
+  expect conflict_in(book) == "S1-2 S1-3 S1-4 X2"
+  book.withdraw("X2")
+  expect conflict_in(book) == "S20-2 S20-3 S20-4 S20-5 X1"
+}
+
 fn conflicts_with_guess(book: Notebook, older: Str, younger: Str) -> Bool {
   var guessed = copy book
   guessed.add(Observation("guess", younger, :cuts, older))

@@ -4,20 +4,34 @@
 part proofs/network
 
 import ./ranking { ties_are_level }
+import ./suspects { Suspect }
 
 // A tie's ends are the same age, but its link still only leads from `older` to `younger`. It takes
 // a second link to cross it the other way, and both have the position of its observation as
 // `source`.
 pub data Link { older: Size, younger: Size, is_tie: Bool, source: Size }
 
+// The two are contacts that lead the same way between the same features, or ties that join them.
+pub fn Link.says_same(self, other: Link) -> Bool {
+  @is_tie == other.is_tie
+    and ((@older == other.older and @younger == other.younger)
+      or (@is_tie and @older == other.younger and @younger == other.older))
+}
+
+// A tie is level, and a contact leads to a higher rank. No loop is made only of links that fit.
+pub fn Link.fits(self, ranks: [Size]) -> Bool {
+  if @is_tie { ranks[@older] == ranks[@younger] } else { ranks[@older] < ranks[@younger] }
+}
+
 // Which ties a search may cross. It may cross any contact.
-pub type Ties = every_tie | no_ties | not_from(feature: Size)
+pub type Ties = every_tie | no_ties | not_from(feature: Size) | all_but(Link)
 
 pub fn Ties.allow(self, link: Link) -> Bool {
   not link.is_tie or match self {
     :every_tie => true
     :no_ties => false
     :not_from(feature) => link.older != feature
+    :all_but(other) => not link.says_same(other)
   }
 }
 
@@ -25,7 +39,7 @@ pub type Network {
   pub readonly feature_count: Size,
   pub readonly links: List<Link>,
   // For each feature, the links in which it's the older one.
-  leaving: List<List<Size>>,
+  pub readonly leaving: List<List<Size>>,
   ranks: List<Size>,
 }
   claim @leaving.size == @feature_count and @ranks.size == @feature_count
@@ -67,11 +81,41 @@ pub fn Network.new(feature_count: Size, take links: List<Link>) -> Network {
 }
 
 // Returns a loop with the fewest links, if there's any.
-//
+pub fn Network.shortest_loop(self) -> List<Size>? {
+  claim if result is some(chain) { is_loop(@links, chain) }
+  claim every other: List<Size> {
+    if is_loop(@links, other) { result is some(chain) and chain.size <= other.size }
+  }
+
+  // Each peak may cost a search of the whole network, and one mistake can make thousands of them.
+  if ranking.has_many_peaks(@links, @ranks)
+      and suspects.find(self) is some(suspect)
+      and @is_explained_by(suspect) {
+    return @shortest_loop_through(suspect.number)
+  }
+
+  @shortest_loop_from_peaks()
+}
+
+// Every link fits the suspect's ranks, unless it says the same as the suspect. If that's a tie,
+// it's the link that leads down, which is the way that a loop has to cross it.
+fn Network.is_explained_by(self, suspect: Suspect) -> Bool {
+  (doubted, ranks) = (@links[suspect.number], suspect.ranks[..])
+  @links.all(link => link.fits(ranks) or link.says_same(doubted))
+    and (not doubted.is_tie or ranks[doubted.younger] < ranks[doubted.older])
+}
+
+// This link, and then the shortest way back to its start. A tie can't be its own way back.
+pub fn Network.shortest_loop_through(self, number: Size) -> List<Size>? {
+  link = @links[number]
+  if link.younger == link.older { return [number] }
+  [number] + (try @shortest_chain(link.younger, link.older, :all_but(link)))
+}
+
 // Tied features share a rank, so every loop leaves its highest rank by a contact. A search from
 // each feature can therefore start with a contact, and leave out the features that outrank it. Most
 // searches then end at once, and where there's no loop, they all do.
-pub fn Network.shortest_loop(self) -> List<Size>? {
+fn Network.shortest_loop_from_peaks(self) -> List<Size>? {
   claim if result is some(chain) { is_loop(@links, chain) }
   claim every other: List<Size> {
     if is_loop(@links, other) { result is some(chain) and chain.size <= other.size }
@@ -100,8 +144,9 @@ pub fn Network.shortest_loop(self) -> List<Size>? {
   shortest
 }
 
-// Turns a loop so that it starts with the tie whose source comes first, if it has any.
-pub fn Network.start_at_first_tie(self, chain: [Size]) -> List<Size> {
+// Turns a loop so that it starts with the tie whose source comes first, or if it has none, at its
+// highest feature. So it's listed the same way whichever search found it.
+pub fn Network.turn_to_start(self, chain: [Size]) -> List<Size> {
   proved require is_loop(@links, chain)
   claim is_loop(@links, result) and result.size == chain.size
   claim every number in result {
@@ -111,8 +156,10 @@ pub fn Network.start_at_first_tie(self, chain: [Size]) -> List<Size> {
   }
 
   ties = chain.filter(number => @links[number].is_tie)
-  first = ties.min_by(number => @links[number].source) else return chain
-  at = chain.find(first) else panic("the tie came from the chain")
+  first = ties.min_by(number => @links[number].source)
+    else chain.min_by(number => (-@ranks[@links[number].older], @links[number].older))
+    else panic("a loop has a link")
+  at = chain.find(first) else panic("the link came from the chain")
   chain[at..] + chain[..at]
 }
 

@@ -123,3 +123,47 @@ test "a few mistakes bring few long searches, however the features are numbered"
   downward = network.links.filter(link => network.ranks[link.younger] < network.ranks[link.older])
   expect Set.of(downward.map(link => link.older)).size <= 40
 }
+
+// Small networks have few peaks, so `shortest_loop` wouldn't look for a suspect in them.
+fn expect_suspect_exactly_if_one_mistake(network: Network) {
+  shortest = network.shortest_loop_from_peaks()
+  is_one_mistake = shortest is not none and network.links.any(doubted => {
+    rest = network.links.filter(link => not link.says_same(doubted))
+    Network(network.feature_count, rest).shortest_loop_from_peaks() is none
+  })
+
+  found = suspects.find(network)
+  expect (found is not none) == is_one_mistake
+  if found is some(suspect) {
+    expect network.is_explained_by(suspect)
+    expect network.shortest_loop_through(suspect.number)?.size == shortest?.size
+  }
+}
+
+test "there's a suspect exactly when one mistake explains every loop" (pairs: Pairs, ties: Pairs) {
+  expect_suspect_exactly_if_one_mistake(network_of(8, widened(pairs), widened(ties)))
+}
+
+test "one or two links that are added to a true network are suspected likewise" (seed: u32) {
+  var rng = random.new(seed), pairs = List<(Size, Size)>(), ties = List<(Size, Size)>()
+  ages = List.filled_by(30, _ => rng.below(8))
+  for _ in 0..200 {
+    (a, b): (Size, Size) = (rng.below(30), rng.below(30))
+    if ages[a] == ages[b] { ties.push((a, b)) }
+    if ages[a] == ages[b] + 1 { pairs.push((a, b)) }
+  }
+
+  for _ in 0..2 {
+    edit list = if rng.below(2) == 0 { pairs } else { ties }
+    list.insert(rng.below(list.size + 1), (rng.below(30), rng.below(30)))
+    expect_suspect_exactly_if_one_mistake(network_of(30, pairs, ties))
+  }
+}
+
+test "a loop is listed the same way wherever it was entered" (pairs: Pairs, ties: Pairs, by: u8) {
+  network = network_of(8, widened(pairs), widened(ties))
+  if network.shortest_loop() is some(chain) {
+    at = Int(by) % chain.size
+    expect network.turn_to_start(chain[at..] + chain[..at]) == network.turn_to_start(chain)
+  }
+}

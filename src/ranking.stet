@@ -15,8 +15,21 @@ pub spec fn ties_are_level(links: [Link], ranks: [Size]) -> Bool {
   }
 }
 
+pub fn has_many_peaks(links: [Link], ranks: [Size]) -> Bool {
+  Set.of(links.filter(link => not link.fits(ranks)).map(link => link.older)).size > few_peaks
+}
+
+// With no feature lifted, a link only fails to fit the ranks if it's a contact in a loop.
+pub fn rank_plainly(feature_count: Size, links: [Link]) -> List<Size> {
+  rank_features(feature_count, links, max_lifts: 0)
+}
+
 // Features that ties join are ranked as one, with the first of them standing for the rest.
-pub fn rank_features(feature_count: Size, links: [Link]) -> List<Size> {
+pub fn rank_features(
+  feature_count: Size,
+  links: [Link],
+  max_lifts: Size = max_rounds,
+) -> List<Size> {
   require every link in links { link.older < feature_count and link.younger < feature_count }
   claim result.size == feature_count and ties_are_level(links, result)
 
@@ -38,17 +51,17 @@ pub fn rank_features(feature_count: Size, links: [Link]) -> List<Size> {
     link.younger = firsts[link.younger]
   }
 
-  ranks = rank_by_contacts(feature_count, contacts)
+  ranks = rank_by_contacts(feature_count, contacts, max_lifts)
   firsts.map(first => ranks[first])
 }
 
 // One mistake can close thousands of loops, and depth-first order may give each its own peak. So
 // this lifts a feature that many of them pass through above all the others, and ranks those again.
-fn rank_by_contacts(feature_count: Size, take contacts: List<Link>) -> List<Size> {
+fn rank_by_contacts(feature_count: Size, take contacts: List<Link>, max_lifts: Size) -> List<Size> {
   claim result.size == feature_count
 
   var ranks = depth_first_ranks(feature_count, contacts), rest = contacts, lifted = List<Size>()
-  for _ in 0..max_rounds {
+  for _ in 0..max_lifts {
     downward = rest.filter(link => ranks[link.younger] < ranks[link.older])
     if Set.of(downward.map(link => link.older)).size <= few_peaks { break }
 
