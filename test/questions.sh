@@ -59,3 +59,31 @@ awk 'BEGIN {
     print h "-" b, (h - 1) "-" b, "undetermined"
   }
 }' | ask "neighbors"
+
+# Any two nearby beds are as quick, whichever is named first, whatever the answer and however the
+# lines are ordered. Beds of different boreholes are only in order if a tied bed's level is between
+# them, or is one of theirs. The seeds are fixed, so that a failure can be repeated.
+seed=0
+for order in forward reversed shuffled; do
+  for gap in 1 10 40; do
+    seed=$((seed + 1))
+    awk -v seed=$seed -v holes=100 -v beds=1000 -v gap=$gap -v order=$order \
+      -f "$library/test/survey.awk" > survey
+    awk -v seed=$seed -v gap=$gap '
+      function between(low, high) { return low + int(rand() * (high - low + 1)) }
+      BEGIN {
+        srand(seed)
+        for (question = 0; question < 20000; question++) {
+          hole = between(0, 97); h1 = hole + between(1, 3); h2 = hole + between(1, 3)
+          bed = between(0, 988); b1 = bed + between(1, 12); b2 = bed + between(1, 12)
+          low = b1 < b2 ? b1 : b2
+          high = b1 + b2 - low
+          last_tied = high - (high - 1) % gap
+          if (h1 != h2 && last_tied < low) answer = "undetermined"
+          else if (b1 != b2) answer = b1 < b2 ? "older" : "younger"
+          else answer = h1 == h2 ? "same_feature" : "same_age"
+          print h1 "-" b1, h2 "-" b2, answer
+        }
+      }' | ask "seed=$seed gap=$gap order=$order"
+  done
+done
