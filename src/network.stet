@@ -41,6 +41,8 @@ pub type Network {
   // For each feature, the links in which it's the older one.
   pub readonly leaving: List<List<Size>>,
   ranks: List<Size>,
+  // Whether every link fits the ranks, as they do if there's no loop.
+  is_ordered: Bool,
 }
   claim @leaving.size == @feature_count and @ranks.size == @feature_count
   claim every link in @links {
@@ -48,6 +50,9 @@ pub type Network {
   }
   claim lists_links(@leaving, @links)
   claim ties_are_level(@links, @ranks)
+  claim if @is_ordered {
+    every link in @links { link.fits(@ranks) }
+  }
 
 pub spec fn is_chain(links: [Link], chain: [Size], from: Int, to: Int) -> Bool {
   chain.size > 0
@@ -77,7 +82,8 @@ pub fn Network.new(feature_count: Size, take links: List<Link>) -> Network {
   for number, link in links { leaving[link.older].push(number) }
 
   ranks = ranking.rank_features(feature_count, links)
-  Network { feature_count, links, leaving, ranks }
+  is_ordered = links.all(link => link.fits(ranks))
+  Network { feature_count, links, leaving, ranks, is_ordered }
 }
 
 // Returns a loop with the fewest links, if there's any.
@@ -166,7 +172,7 @@ pub fn Network.turn_to_start(self, chain: [Size]) -> List<Size> {
 // Returns a chain with the fewest links, if there's any. It has at least one, even if `from` is
 // `to`.
 pub fn Network.shortest_chain(self, from: Size, to: Size, ties: Ties = :every_tie) -> List<Size>? {
-  require from < @feature_count
+  require from < @feature_count and to < @feature_count
   claim if result is some(chain) {
     is_chain(@links, chain, from, to) and keeps_to(@links, chain, ties)
   }
@@ -177,7 +183,11 @@ pub fn Network.shortest_chain(self, from: Size, to: Size, ties: Ties = :every_ti
     }
   }
 
-  @search(from, to, Limits { ties })
+  // If no link leads down, there's no way to `to` from anything that outranks it. Without this
+  // limit, a search that finds nothing would cross all that's younger than `from`.
+  max_rank = if @is_ordered { @ranks[to] } else { Int.max_value() }
+  if @ranks[from] > max_rank { return none }
+  @search(from, to, Limits { ties, max_rank })
 }
 
 // What a search may cross, how far it may go, and the highest rank that it may pass through.
