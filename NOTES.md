@@ -11,7 +11,8 @@ An observation is a *tie*, which says that two features are the same age, or els
 2. I'm told "undetermined" exactly when my observations neither put the two features in order nor
    tie them together, so that either one could be the older.
 3. If my observations can't all be true, I'm told so, and I'm given no ages.
-4. The set that I'm asked to recheck really contradicts itself, and no smaller set does.
+4. However many mistakes I've made, the set that I'm asked to recheck really contradicts itself, and
+   no smaller set does.
 5. Every observation counts until I withdraw it. Withdrawing one removes only that one, and any
    conflict that remains is then reported.
 6. A label means one observation, even across the files of one run.
@@ -24,9 +25,12 @@ An observation is a *tie*, which says that two features are the same age, or els
    spellings are never merged, and neither is corrected.
 10. When there's no conflict, I'm told that two different features are the same age exactly when my
     standing ties join them, and the ties cited prove it.
-11. An order is cited with a tie only if contacts alone don't prove it.
+11. An order is cited with a tie only if contacts alone don't prove it. Whichever feature I name
+    first, the chain is as short as that allows.
 12. I get an answer only if every file that I named was read.
-13. A run without `--also` gives the answers and refusals that it did before there was one, as fast.
+13. A run without `--also` gives the answers and refusals that it did before there was one, as fast,
+    except that a repeated label's refusal also gives its first line.
+14. When a label is refused as repeated, both places given have an observation with that label.
 
 ## Other rules that a user would notice
 - A file and a question always give the same answer. Which of several equally small conflicts or
@@ -46,6 +50,9 @@ An observation is a *tie*, which says that two features are the same age, or els
   isn't "undetermined" or "the same age".
 - A feature whose observations are all withdrawn is still known, and is undetermined.
 - A withdrawn label stays in use. Withdrawing it again does nothing, and an unknown one is an error.
+- A repeated label is refused at its second observation, and the message gives the line of its
+  first, even if that's withdrawn. With `--also` it gives that line's file, even if it's the same
+  file. `Notebook.add` has no lines to give, and only names the label.
 - With `--also`, a label that two files use is refused at the later one, even if the observations
   are the same or it's withdrawn. So a file that's named twice is refused, if it has an observation.
 - Look-alikes and slips are refused across files as they are within one. With `--also`, the message
