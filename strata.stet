@@ -22,6 +22,7 @@ pub type UnknownFeature = age_order.UnknownFeature
 // Why a field file was refused.
 pub type BadLine = field_file.BadLine
 pub type Problem = field_file.Problem
+pub type RepeatedLabel = field_file.RepeatedLabel
 
 // Reads the text of a field file. README.md gives its format.
 pub fn parse(text: Str) -> Notebook fails BadLine { field_file.parse(text) }

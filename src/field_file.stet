@@ -27,8 +27,11 @@ pub type Problem =
   | control_character
   | look_alike(name: Text, earlier: Text, earlier_line: Int)
   | slip(name: Text, earlier: Text, earlier_line: Int)
-  | label_in_use(LabelInUse)
+  | label_in_use(RepeatedLabel)
   | unknown_label(UnknownLabel)
+
+// `earlier_line` has the label's first observation.
+pub data RepeatedLabel { label: Text, earlier_line: Int }
 
 pub Problem is Shown {
   fn text(self) -> Text { @worded(number => "line {number}") }
@@ -52,7 +55,8 @@ internal fn Problem.worded(self, name_line: fn(Int) -> Text) -> Text {
     :slip(name, earlier, earlier_line) =>
       "\"{name}\" differs from \"{earlier}\" on {name_line(earlier_line)} only in case or final "
         + "punctuation: spell them the same, or rename one if they're two features"
-    :label_in_use(reason) => "{reason}"
+    :label_in_use(repeated) =>
+      "{LabelInUse { label: repeated.label }} on {name_line(repeated.earlier_line)}"
     :unknown_label(reason) => "{reason}"
   }
 }
@@ -128,7 +132,13 @@ pub fn parse_lines(lines: [Str]) -> Notebook {
     match take entry {
       :blank => {}
       :observation(seen) => {
-        book.add(seen) catch reason { fail BadLine { number, problem: :label_in_use(reason) } }
+        book.add(seen) catch reason {
+          first = book.observations.find_where(earlier => earlier.label == reason.label)
+            else panic("the label is in use")
+          repeated = RepeatedLabel { label: reason.label, earlier_line: line_numbers[first] }
+          fail BadLine { number, problem: :label_in_use(repeated) }
+        }
+
         line_numbers.push(number)
       }
       :withdrawal(label) => withdrawals.push((number, label))
@@ -162,8 +172,11 @@ pub spec fn is_at_fault(lines: [Str], at: Int, problem: Problem) -> Bool {
   require 0 <= at < lines.size
 
   match problem {
-    :label_in_use(reason) =>
-      is_label_in(lines[..at], reason.label) and is_label_in([lines[at]], reason.label)
+    // Both lines have the label. No label is repeated before this line, so they're its first two.
+    :label_in_use(repeated) => 1 <= repeated.earlier_line <= at
+      and is_label_in([lines[repeated.earlier_line - 1]], repeated.label)
+      and is_label_in([lines[at]], repeated.label)
+      and field_format.has_distinct_labels(lines[..at])
     :unknown_label(reason) =>
       withdraws(lines[at], reason.label) and not is_label_in(lines, reason.label)
     :look_alike(name, earlier, number) => are_alike(name, earlier)

@@ -63,7 +63,7 @@ test "a line that could be misread is refused, with its number" {
   expect_refusal("B: shale overlies bed #3", :joined_hash)
   expect_refusal("# a note\rB: shale overlies chalk", :control_character)
   expect_refusal("B: shale overlies \u{1b}[2J", :control_character)
-  expect_refusal("A: x cuts y", :label_in_use(LabelInUse { label: "A" }))
+  expect_refusal("A: x cuts y", :label_in_use(RepeatedLabel { label: "A", earlier_line: 1 }))
   expect_refusal("withdraw B", :unknown_label(UnknownLabel { label: "B" }))
 }
 

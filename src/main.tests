@@ -82,7 +82,8 @@ test "bad input gets a message and no result" with scenarios {
     expect run_command("check bad")
       == refusal("line 5: \"above\" isn't one of overlies, cuts, encloses, correlates")
     write_file("twice", outcrop + "S1: chalk overlies shale")
-    expect run_command("check twice") == refusal("line 5: the label \"S1\" is already in use")
+    expect run_command("check twice")
+      == refusal("line 5: the label \"S1\" is already in use on line 2")
     expect run_command("").exit_code == 2
   })
 }
@@ -422,7 +423,8 @@ test "a tie's label and names follow the same rules as a contact's" with scenari
     expect run_command("check mixed")
       == refusal("line 1: \"\u{430}\" looks like \"a\" on line 1, but has other characters")
     write_file("twice", outcrop + "S1: chalk correlates shale")
-    expect run_command("check twice") == refusal("line 5: the label \"S1\" is already in use")
+    expect run_command("check twice")
+      == refusal("line 5: the label \"S1\" is already in use on line 2")
   })
 }
 
@@ -473,7 +475,8 @@ test "a name keeps its capitals and its full stops, and is asked for with them" 
 test "in files that were joined, a label is the one that the user sees" with scenarios {
   with_tool(() => {
     write_file("twice", "\u{feff}A: a cuts b\n\u{feff}A: b cuts a\n")
-    expect run_command("check twice") == refusal("line 2: the label \"A\" is already in use")
+    expect run_command("check twice")
+      == refusal("line 2: the label \"A\" is already in use on line 1")
     write_file("joined", "\u{feff}A: a cuts b\n\u{feff}B: b cuts a\n")
     expect run_command("check joined -w B")
       == CommandResult { stdout: "Withdrawn: B\nNo conflict in 1 observation.\n" }
@@ -675,9 +678,70 @@ test "a refusal gives the file as it was typed, and the line within it" with sce
 test "two files can't share a label" with scenarios {
   with_outcrops(() => {
     expect run_command("check outcrop --also north.field --also south.field -w S1")
-      == refusal("south.field: line 2: the label \"S1\" is already in use")
+      == refusal("south.field: line 2: the label \"S1\" is already in use on line 2 of outcrop")
     expect run_command("check north.field --also north.field")
-      == refusal("north.field: line 2: the label \"N1\" is already in use")
+      == refusal("north.field: line 2: the label \"N1\" is already in use on line 2 of north.field")
+  })
+}
+
+test "a repeated label is refused with the line of its first observation too" with scenarios {
+  quarry = "# North quarry\nS1: shale overlies sandstone\n"
+  with_tool(() => {
+    write_file("north.field", quarry)
+    write_file("south.field", "# South cliff\n\nS1: coal overlies limestone\n")
+    expect run_command("check north.field --also south.field")
+      == refusal(`south.field: line 3: the label "S1" is already in use on line 2 of north.field`)
+
+    write_file("south.field", "C1: dike cuts shale\nC2: dike cuts sandstone\nC1: vein cuts dike\n")
+    expect run_command("check north.field --also south.field")
+      == refusal(`south.field: line 3: the label "C1" is already in use on line 1 of south.field`)
+
+    write_file("north.field", quarry + "withdraw C1\n")
+    write_file("east.field", "# East gully\n\nE1: marl overlies shale\nC1: dike cuts marl\n")
+    write_file("west.field", "C1: vein cuts shale\nC1: vein cuts marl\n")
+    expect run_command("compare north.field shale sandstone --also east.field --also west.field")
+      == refusal(`west.field: line 1: the label "C1" is already in use on line 4 of east.field`)
+
+    write_file("north.field", quarry + "C1: dike cuts shale\nS1: marl overlies shale\n")
+    expect run_command("check north.field")
+      == refusal(`line 4: the label "S1" is already in use on line 2`)
+  })
+}
+
+// The features are named as the labels are, so that a line can mention a label without having it.
+type LabelLine = labeled(Rock) | withdraws(Rock) | comment
+type LabelFiles = List<List<LabelLine>> where 2 <= it.size <= 4
+
+test "both places of a repeated label are its first two, in any files" (files: LabelFiles)
+    with scenarios {
+  var texts = List<Text>(), first_places = Map<Text, Text>(), wanted: Text? = none
+  for file, lines in files {
+    texts.push("")
+    for at, line in lines {
+      texts[file].add(match line {
+        :labeled(rock) => "{rock.name}: chalk overlies flint\n"
+        :withdraws(rock) => "withdraw {rock.name}\n"
+        :comment => "# chalk: a note\n"
+      })
+
+      :labeled(rock) = line else continue
+      if wanted is none and first_places.get(rock.name) is some(first) {
+        wanted = "f{file}: line {at + 1}: the label \"{rock.name}\" is already in use on {first}"
+      }
+
+      first_places[rock.name] = "line {at + 1} of f{file}"
+    }
+  }
+
+  with_tool(() => {
+    names = List.filled_by(texts.size, at => "f{at}")
+    for at, text in texts { write_file(names[at], text) }
+    got = run_command("check {names.join(" --also ")}")
+    if wanted is some(message) {
+      expect got == refusal(message)
+    } else {
+      expect not got.stderr.contains("in use")
+    }
   })
 }
 

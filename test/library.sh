@@ -26,6 +26,10 @@ fn main() {
     }
   }
 
+  // A repeated label has two lines in a field file, and none in a call.
+  _ = strata.parse("\nS1: a cuts b\nwithdraw S1\nS1: b cuts a") catch bad { Console.print("{bad}") }
+  book.add(Observation("S1", "a", :cuts, "b")) catch reason { Console.print("{reason}") }
+
   // Ties come from a field file or from a call, and can be told from contacts.
   var sections = strata.parse("T1: ash correlates tuff\nS1: coal overlies ash")
   sections.add(Observation("T2", "bentonite", :correlates, "tuff"))
@@ -57,6 +61,8 @@ C1: dike cuts shale
 S1: shale overlies sandstone
 C1: dike cuts shale
 shale on line 2, Shale on line 1
+line 4: the label "S1" is already in use on line 2
+the label "S1" is already in use
 tied by 2
 T1 is a tie: true
 S1 is a tie: false

@@ -34,7 +34,7 @@ split -l 200 -a 3 mistaken part
 others=$(for name in part*; do [ "$name" = partaaa ] || echo "--also=$name"; done)
 expect 1 "Conflict: these 4 observations can't all be true." 5 check partaaa $others
 expect 0 'Withdrawn: X2, S9' 199993 compare partaaa bed10 bed0 -w X2 -w S9 $others
-expect 2 'strata: ./column: line 1: the label "S0" is already in use' 1 \
+expect 2 'strata: ./column: line 1: the label "S0" is already in use on line 1 of partaaa' 1 \
   check partaaa $others --also ./column
 
 # Two boreholes that are correlated all the way, and logged from the top down. One mistake puts the
