@@ -1,7 +1,7 @@
 // The searches, on features and links that are numbered from 0. A link is a contact, which says
 // that one feature is older than another, or a tie. A chain is a list of the numbers of links that
 // join end to end.
-part proofs/network
+part proofs/climbing, proofs/network
 
 import ./ranking { ties_are_level }
 import ./suspects { Suspect }
@@ -51,7 +51,7 @@ pub type Network {
   claim lists_links(@leaving, @links)
   claim ties_are_level(@links, @ranks)
   claim if @is_ordered {
-    every link in @links { link.fits(@ranks) }
+    every link in @links { is_fitting(link, @ranks) }
   }
 
 pub spec fn is_chain(links: [Link], chain: [Size], from: Int, to: Int) -> Bool {
@@ -97,7 +97,23 @@ pub fn Network.shortest_loop(self) -> List<Size>? {
   if ranking.has_many_peaks(@links, @ranks)
       and suspects.find(self) is some(suspect)
       and @is_explained_by(suspect) {
-    return @shortest_loop_through(suspect.number)
+    spec doubted = @links[suspect.number]
+    prove every way: List<Size> {
+      if is_way_back(@links, way, doubted) { is_loop(@links, [suspect.number] + way) }
+    } by {
+      way_back_closes_loop(@links, suspect.ranks, suspect.number, way)
+    }
+
+    found = @shortest_loop_through(suspect.number)
+    prove every other: List<Size> {
+      if is_loop(@links, other) { found is some(chain) and chain.size <= other.size }
+    } by {
+      if doubted.older != doubted.younger {
+        loop_has_way_back(@links, suspect.ranks, doubted, other)
+      }
+    }
+
+    return found
   }
 
   @shortest_loop_from_peaks()
@@ -106,6 +122,10 @@ pub fn Network.shortest_loop(self) -> List<Size>? {
 // Every link fits the suspect's ranks, unless it says the same as the suspect. If that's a tie,
 // it's the link that leads down, which is the way that a loop has to cross it.
 fn Network.is_explained_by(self, suspect: Suspect) -> Bool {
+  claim if result {
+    suspect.number < @links.size and is_only_misfit(@links, suspect.ranks, @links[suspect.number])
+  }
+
   (doubted, ranks) = (@links[suspect.number], suspect.ranks[..])
   @links.all(link => link.fits(ranks) or link.says_same(doubted))
     and (not doubted.is_tie or ranks[doubted.younger] < ranks[doubted.older])
@@ -186,6 +206,14 @@ pub fn Network.shortest_chain(self, from: Size, to: Size, ties: Ties = :every_ti
   // If no link leads down, there's no way to `to` from anything that outranks it. Without this
   // limit, a search that finds nothing would cross all that's younger than `from`.
   max_rank = if @is_ordered { @ranks[to] } else { Int.max_value() }
+  prove every other: List<Size> {
+    if @is_ordered and is_chain(@links, other, from, to) {
+      stays_below(@links, @ranks, other, max_rank)
+    }
+  } by {
+    fitting_chain_climbs(@links, @ranks, other, from, to)
+  }
+
   if @ranks[from] > max_rank { return none }
   @search(from, to, Limits { ties, max_rank })
 }
