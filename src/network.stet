@@ -304,13 +304,7 @@ fn Network.spread(
   }
 
   var next = List<Size>()
-  for at, feature in frontier {
-    invariant every link in @links {
-      if frontier[..at].has(link.older) and limits.admit(link, @ranks) {
-        arrivals.has(link.younger)
-      }
-    }
-
+  for feature in frontier {
     for done, number in @leaving[feature] {
       invariant every i in 0..done {
         link = @links[@leaving[feature][i]]
@@ -338,7 +332,6 @@ fn Network.trace_back(self, arrivals: Map<Size, Arrival>, from: Size, last: Size
   depth = arrivals[@links[last].older].depth
   var chain = List.filled(depth + 1, last)
   for at in reverse 0..depth {
-    invariant every number in chain { number < @links.size }
     invariant arrivals.get(@links[chain[at]].older) is some(arrival) and arrival.depth == at
     invariant every i in at + 1..chain.size {
       @links[chain[i - 1]].younger == @links[chain[i]].older

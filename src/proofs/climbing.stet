@@ -63,11 +63,10 @@ proof fn loop_has_way_back(links: [Link], ranks: [Size], doubted: Link, chain: L
     crossed = links[chain[at]]
     rest = chain[at + 1..] + chain[..at]
     prove is_chain(links, rest, crossed.younger, crossed.older)
+
+    // After a contact, that's a way back already. A tie may have been crossed either way, or again.
     if doubted.is_tie {
-      prove has_contact(links, rest)
       climb_is_way_back(links, ranks, doubted, rest, crossed.younger, crossed.older)
-    } else {
-      prove is_way_back(links, rest, doubted)
     }
   } else {
     fitting_chain_climbs(links, ranks, chain, links[chain[0]].older, links[chain[0]].older)
@@ -98,6 +97,5 @@ proof fn climb_is_way_back(
     }
   } else {
     fitting_chain_climbs(links, ranks, chain, from, to)
-    prove is_way_back(links, chain, tie)
   }
 }

@@ -133,7 +133,6 @@ proof fn last_fits_or_closes_loop(observations: [Observation], history: History)
     } by {
       chain_dates_its_ends(chain, to, from, history)
       closed = chain + [last]
-      prove is_chain(closed, to, to)
 
       // If the chain were all ties, `last` would be a contact, or the history would bear it out.
       prove is_loop(closed)
