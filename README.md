@@ -67,6 +67,8 @@ be repeated, and can go wherever `--withdraw` can.
 - A refusal of a line gives its file and its number there, as in
   `strata: south.field: line 2: a quote isn't closed`. If any file can't be read, it's named, and
   there's no answer.
+- A repeated label is refused with both of its places, as in
+  `strata: south.field: line 3: the label "S1" is already in use on line 2 of north.field`.
 
 ## The field file
 
@@ -81,8 +83,9 @@ It's UTF-8 text, with one entry on a line.
 | `withdraw S1` | S1 no longer counts. This can go anywhere in the file. |
 | `# a note` | A comment, which can also end a line. It needs the space after the `#`. |
 
-Each observation needs its own label. Put straight quotes around a name that has spaces or a `#`.
-Around a label, they take in its colon, as in `"S#1:"`. Any line that can't be read is an error,
+Each observation needs its own label. A repeated one is refused at its second observation, with the
+line of its first, even if that's withdrawn. Put straight quotes around a name that has spaces or a
+`#`. Around a label, they take in its colon, as in `"S#1:"`. Any line that can't be read is an error,
 with its number. If you join files yourself, and not with `--also`, see that each one ends with a
 line ending, or a closing comment will swallow the next file's first line.
 
@@ -95,7 +98,8 @@ one or both of these kinds. The message gives both spellings and their lines.
 
 - The case of letters, in any script, in a run of three or more: `Shale` and `shale`, or `"Bed 3"`
   and `"bed 3"`. An accented letter is one letter. In a shorter run case tells beds apart, so `2a`
-  and `2A`, or `Tr` and `TR`, are two features.
+  and `2A`, or `Tr` and `TR`, are two features. That holds within a longer name too, so beware:
+  `"Morrison Fm"` and `"morrison fm"` are two features, since `Fm` is a short run.
 - Full stops, commas or semicolons at the end: `chalk.` and `chalk`. Elsewhere they count, so `1.2`
   and `12` are two features.
 
@@ -135,16 +139,29 @@ An `AgeOrder` is a snapshot, so build another after changing the notebook. Add a
 relation `:correlates`. `seen.is_tie()` tells a cited tie from a contact. Only a contact has an
 `older()` and a `younger()` feature, and asking a tie for one panics.
 
-A million observations take 1 to 5 seconds and 550 to 650 MB. Finding the smallest conflict can
-still take quadratic time if several mistakes make overlapping conflicts. The slowest case that was
-tried, with 10 mistakes among 120,000 observations, took 9 seconds. So can the search for slips,
-among names that differ only in `ı` and `i`, or `ß` and `ss`: 2,000 such forms of one name took 4
-seconds.
+An observation's printed form, `"{seen}"`, is for people, and may not read back from a field file.
+It has no quotes, so `basalt dike` would be refused, and `bed # 3` would be read as `bed`.
 
-A hundred boreholes of 1,000 beds, tied at every tenth bed, take 0.1 seconds, or up to 1.2 with a
-wrong tie. One mistake can cost a search from each borehole, so ten times as many boreholes are much
-slower with a wrong tie. The slowest that were tried took 6 seconds for 1,000 boreholes of 100 beds,
-and two and a half minutes for 1,000 of 1,000.
+## Speed
+
+A million observations take 1 to 5 seconds and 550 to 660 MB, with no mistake or with one, wherever
+it is and whatever the order of the lines. One wrong contact among 20,000 tied boreholes of five
+beds takes 0.4 seconds, and one wrong tie among 1,000 boreholes of 1,000 beds takes 2 to 5.
+
+Once an `AgeOrder` is built, a question about nearby beds takes microseconds, whichever is named
+first and whatever the answer. 99,500 of them, on 100 boreholes of 1,000 beds, take 0.2 seconds.
+
+These can still be slow:
+
+- **A file with two or more mistakes,** where withdrawing any one observation would leave a conflict.
+  That can take quadratic time, above all among many tied boreholes, since it may cost a search from
+  each. With two mistakes, each of the two surveys above took about three minutes, and 100 boreholes
+  of 1,000 beds took a second. Without ties, 10 mistakes among 120,000 observations have taken 9
+  seconds, and 300 separate conflicts of 3,000 observations each took 11.
+- **Many questions about features that are far apart,** since each may search the whole survey. From
+  the bottom of one of those 100 boreholes to the top of another takes about 14 milliseconds.
+- **The search for slips,** among names that differ only in `ı` and `i`, or `ß` and `ss`. That's
+  quadratic too, and 2,000 such forms of one name took 4 seconds.
 
 ## What's proved
 
@@ -183,6 +200,8 @@ Names that are passed to `Notebook.add` aren't tidied, or checked for look-alike
 - A file is only refused at a line that breaks the format, repeats a label, withdraws a label that
   no line has, has a look-alike of another name in the file, or has a feature that differs from
   another by a slip.
+- When a label is refused as repeated, both lines that are given have an observation with that
+  label, and they're the first two that do.
 
 **The command** (src/pool.stet, src/inquiry.stet and src/main.stet)
 
@@ -218,7 +237,7 @@ Here an observation stands if one of the files states it, and no file or `--with
   repeated labels and look-alikes across files.
 - Turning the command line into options, and a result into words (src/report.stet). That includes
   printing "older" and "younger" the right way round, the count in "No conflict", which complaint a
-  badly formed line gets, and the file's name in a refusal.
+  badly formed line gets, and the files and line numbers that a refusal prints.
 - That the command exits with 2 only for bad input, and with 3 only if output was lost.
 - Its speed.
 - That calls finish and don't panic. Indexes and sums are checked at run time where they aren't proved.
