@@ -74,6 +74,28 @@ test "a conflict of one observation" with scenarios {
   })
 }
 
+test "a conflict of one comes before a conflict of two" with scenarios {
+  stdout = """
+    Conflict: this observation can't be true.
+      C1: dike cuts dike (crosscutting: dike is older)
+
+    """
+
+  with_tool(() => {
+    write_file("site", "S1: shale overlies chalk\nS2: chalk overlies shale\nC1: dike cuts dike\n")
+    expect run_command("check site") == CommandResult { exit_code: 1, stdout }
+  })
+}
+
+test "a label that's withdrawn in the file and by an option is listed once" with scenarios {
+  with_tool(() => {
+    write_file("site", "C1: dike cuts shale\nS1: shale overlies chalk\nwithdraw C1\n")
+    expect run_command("compare site dike chalk -w C1") == CommandResult {
+      stdout: "Withdrawn: C1\nUndetermined: the observations don't put dike and chalk in order.\n",
+    }
+  })
+}
+
 test "bad input gets a message and no result" with scenarios {
   with_tool(() => {
     expect run_command("check nowhere") == refusal("\"nowhere\": no such file or folder")
@@ -124,6 +146,12 @@ test "compare gives no ages while there's a conflict, even elsewhere" with scena
     write_file("more", muddle + "S2: till overlies gravel")
     expect run_command("compare more gravel till")
       == CommandResult { exit_code: 1, stdout: small_conflict }
+    write_file(
+      "road",
+      outcrop + "C3: granite cuts \"basalt dike\"  # poorly exposed\nS2: till overlies gravel\n",
+    )
+    expect run_command("compare road gravel till")
+      == CommandResult { exit_code: 1, stdout: remaining_conflict.trim_prefix("Withdrawn: I2\n") }
   })
 }
 
@@ -270,17 +298,20 @@ test "ties alone never conflict, and each is counted" with scenarios {
     expect run_command("check site") == CommandResult { stdout: "No conflict in 6 observations.\n" }
     expect run_command("compare site a a")
       == CommandResult { stdout: "a is neither older nor younger than itself.\n" }
+    write_file("ash", "T1: ash correlates ash\nS1: coal overlies ash\n")
+    expect run_command("compare ash ash ash")
+      == CommandResult { stdout: "ash is neither older nor younger than itself.\n" }
   })
 }
 
-// Three boreholes of five beds, each tied to the one before at `tied_beds`.
-fn three_boreholes(tied_beds: [Int]) -> Text {
+// Each borehole is tied to the one before at bed 1, and again every `gap` beds.
+fn tied_boreholes(holes: Int, beds: Int, gap: Int = 1) -> Text {
   var text = ""
-  for hole in 1..=3 {
-    for bed in 1..=5 {
+  for hole in 1..=holes {
+    for bed in 1..=beds {
       name = "{hole}-{bed}"
       if bed > 1 { text.add("S{name}: {name} overlies {hole}-{bed - 1}\n") }
-      if hole > 1 and tied_beds.has(bed) {
+      if hole > 1 and (bed - 1) % gap == 0 {
         text.add("T{name}: {name} correlates {hole - 1}-{bed}\n")
       }
     }
@@ -311,9 +342,24 @@ test "of two wrong ties among boreholes, the smaller conflict comes first" with 
 
   with_tool(() => {
     mistakes = "X1: 3-1 correlates 3-5\nX2: 1-2 correlates 1-4\n"
-    write_file("tops", three_boreholes([1, 2, 3, 4, 5]) + mistakes)
+    write_file("tops", tied_boreholes(holes: 3, beds: 5) + mistakes)
     expect run_command("check tops") == CommandResult { exit_code: 1, stdout: smaller }
     expect run_command("check tops --withdraw X2") == CommandResult { exit_code: 1, stdout: larger }
+  })
+}
+
+test "one wrong tie among many boreholes is a conflict within its own" with scenarios {
+  stdout = """
+    Conflict: these 3 observations can't all be true.
+      X1: 12-1 correlates 12-3 (correlation: same age)
+      S12-2: 12-2 overlies 12-1 (superposition: 12-1 is older)
+      S12-3: 12-3 overlies 12-2 (superposition: 12-2 is older)
+
+    """
+
+  with_tool(() => {
+    write_file("tops", tied_boreholes(holes: 12, beds: 3) + "X1: 12-1 correlates 12-3\n")
+    expect run_command("check tops") == CommandResult { exit_code: 1, stdout }
   })
 }
 
@@ -328,7 +374,7 @@ test "boreholes that are tied at their ends only order the beds that a chain joi
     """
 
   with_tool(() => {
-    write_file("row", three_boreholes([1, 5]))
+    write_file("row", tied_boreholes(holes: 3, beds: 5, gap: 4))
     expect run_command("compare row 3-3 1-1") == CommandResult { stdout }
     expect run_command("compare row 3-4 2-2") == CommandResult {
       stdout: "Undetermined: the observations don't put 3-4 and 2-2 in order.\n",
@@ -349,6 +395,22 @@ test "an invisible character doesn't hide a conflict" with scenarios {
     expect run_command("check pasted") == CommandResult { exit_code: 1, stdout: two_cuts }
     expect run_command("compare pasted a\u{200b} \u{feff}b -w B\u{2060}").stdout
       == "Withdrawn: B\na is younger than b.\n  A: a cuts b (crosscutting: b is older)\n"
+  })
+}
+
+test "a name is found and cited in one spelling, however it was typed" with scenarios {
+  text = "\u{feff}I1: conglomerate encloses gre\u{300}s\r\n"
+    + "S1: \"red  shale\" overlies conglom\u{200b}erate\r\n"
+  stdout = """
+    red shale is younger than gr\u{e8}s.
+      I1: conglomerate encloses gr\u{e8}s (inclusion: gr\u{e8}s is older)
+      S1: red shale overlies conglomerate (superposition: conglomerate is older)
+
+    """
+
+  with_tool(() => {
+    write_file("pasted", text)
+    expect run_command("compare pasted 'red shale' gr\u{e8}s") == CommandResult { stdout }
   })
 }
 
@@ -395,10 +457,10 @@ test "a rarer quote, dash or ligature doesn't hide a conflict" with scenarios {
   })
 }
 
-fn slip_refusal(line: Int, name: Str, earlier: Str) -> CommandResult {
+fn slip_refusal(line: Int, name: Str, earlier: Str, earlier_line: Int = 1) -> CommandResult {
   refusal(
-    "line {line}: \"{name}\" differs from \"{earlier}\" on line 1 only in case or final "
-      + "punctuation: spell them the same, or rename one if they're two features"
+    "line {line}: \"{name}\" differs from \"{earlier}\" on line {earlier_line} only in case or "
+      + "final punctuation: spell them the same, or rename one if they're two features"
   )
 }
 
@@ -759,6 +821,24 @@ test "a slip or a look-alike across files is refused, with both places" with sce
       "east.field: line 2: \"\u{39d}1\" looks like \"N1\" on line 2 of north.field, "
         + "but has other characters"
     )
+  })
+}
+
+test "a look-alike is refused ahead of an earlier slip" with scenarios {
+  with_tool(() => {
+    write_file("north.field", "N1: Shale overlies coal\nN2: marl overlies shale\n")
+    write_file("south.field", "# South cliff\nS1: c\u{43e}al overlies limestone\n")
+    expect run_command("check north.field --also south.field") == refusal(
+      "south.field: line 2: \"c\u{43e}al\" looks like \"coal\" on line 1 of north.field, "
+        + "but has other characters"
+    )
+  })
+}
+
+test "a slip is refused ahead of an earlier withdrawal of an unknown label" with scenarios {
+  with_tool(() => {
+    write_file("site", "withdraw X9\nS1: shale overlies chalk\n\nS2: marl overlies Chalk,\n")
+    expect run_command("check site") == slip_refusal(4, "Chalk,", "chalk", earlier_line: 2)
   })
 }
 
