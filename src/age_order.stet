@@ -1,10 +1,11 @@
 // The order of age that a notebook's observations give, or the conflict that rules one out.
 part proofs/age_order
 
+import ./chains { Link, Ties }
 import ./evidence {
   History, allows_order, can_all_be_true, has_contact, has_tie, is_chain, is_drawn_from, is_loop,
 }
-import ./network { Link, Network, Ties }
+import ./network { Network }
 import ./notebook { Notebook }
 import ./observation { Observation }
 

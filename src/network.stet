@@ -1,39 +1,11 @@
-// The searches, on features and links that are numbered from 0. A link is a contact, which says
-// that one feature is older than another, or a tie. A chain is a list of the numbers of links that
-// join end to end.
+// The searches for a shortest chain and a shortest loop.
 part proofs/climbing, proofs/network
 
+import ./chains {
+  Link, Ties, has_contact, is_chain, is_fitting, is_loop, is_within, keeps_to, stays_below,
+}
 import ./ranking { ties_are_level }
 import ./suspects { Suspect }
-
-// A tie's ends are the same age, but its link still only leads from `older` to `younger`. It takes
-// a second link to cross it the other way, and both have the position of its observation as
-// `source`.
-pub data Link { older: Size, younger: Size, is_tie: Bool, source: Size }
-
-// The two are contacts that lead the same way between the same features, or ties that join them.
-pub fn Link.says_same(self, other: Link) -> Bool {
-  @is_tie == other.is_tie
-    and ((@older == other.older and @younger == other.younger)
-      or (@is_tie and @older == other.younger and @younger == other.older))
-}
-
-// A tie is level, and a contact leads to a higher rank. No loop is made only of links that fit.
-pub fn Link.fits(self, ranks: [Size]) -> Bool {
-  if @is_tie { ranks[@older] == ranks[@younger] } else { ranks[@older] < ranks[@younger] }
-}
-
-// Which ties a search may cross. It may cross any contact.
-pub type Ties = every_tie | no_ties | not_from(feature: Size) | all_but(Link)
-
-pub fn Ties.allow(self, link: Link) -> Bool {
-  not link.is_tie or match self {
-    :every_tie => true
-    :no_ties => false
-    :not_from(feature) => link.older != feature
-    :all_but(other) => not link.says_same(other)
-  }
-}
 
 pub type Network {
   pub readonly feature_count: Size,
@@ -53,26 +25,6 @@ pub type Network {
   claim if @is_ordered {
     every link in @links { is_fitting(link, @ranks) }
   }
-
-pub spec fn is_chain(links: [Link], chain: [Size], from: Int, to: Int) -> Bool {
-  chain.size > 0
-    and chain.all(number => number < links.size)
-    and links[chain[0]].older == from
-    and links[chain[chain.size - 1]].younger == to
-    and every i in 1..chain.size { links[chain[i - 1]].younger == links[chain[i]].older }
-}
-
-// A chain that comes back to its start, and isn't only ties.
-pub spec fn is_loop(links: [Link], chain: [Size]) -> Bool {
-  chain.size > 0
-    and chain[0] < links.size
-    and is_chain(links, chain, links[chain[0]].older, links[chain[0]].older)
-    and any number in chain { not links[number].is_tie }
-}
-
-pub spec fn keeps_to(links: [Link], chain: [Size], ties: Ties) -> Bool {
-  every number in chain { number < links.size and ties.allow(links[number]) }
-}
 
 pub fn Network.new(feature_count: Size, take links: List<Link>) -> Network {
   require every link in links { link.older < feature_count and link.younger < feature_count }
@@ -211,7 +163,7 @@ pub fn Network.shortest_chain(self, from: Size, to: Size, ties: Ties = :every_ti
       stays_below(@links, @ranks, other, max_rank)
     }
   } by {
-    fitting_chain_climbs(@links, @ranks, other, from, to)
+    chains.fitting_chain_climbs(@links, @ranks, other, from, to)
   }
 
   if @ranks[from] > max_rank { return none }

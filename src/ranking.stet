@@ -4,7 +4,7 @@
 // the loops are short. Where there's no loop, the ranks also tell a search for a chain how high to
 // go.
 import graph
-import ./network { Link }
+import ./chains { Link }
 
 // Each peak, and each round of ranking, may cost a pass over all the links.
 const few_peaks = 8

@@ -1,7 +1,7 @@
 // Looks for a *suspect*, which is one link that every loop has. A single mistake always leaves one,
 // and a single search then finds the shortest loop. `Network.shortest_loop` checks what's found
 // here, so only its speed depends on this module.
-import ./network { Link, Network }
+import ./network { Network }
 import ./ranking
 
 // The number of a link, and the ranks that the features have without it.

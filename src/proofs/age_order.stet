@@ -54,7 +54,7 @@ proof fn links_have_chain(
 ) {
   require is_numbering(numbers) and mirrors(observations, numbers, links)
   require numbers.has(from) and numbers.has(to)
-  require network.is_chain(links, chain, numbers[from], numbers[to])
+  require chains.is_chain(links, chain, numbers[from], numbers[to])
   require cited.size == chain.size
     and every at, number in chain { cited[at] == observations[links[number].source] }
   decreases chain.size
@@ -71,7 +71,7 @@ proof fn links_have_chain(
 
 spec fn has_links(links: [Link], cited: [Observation], from: Int, to: Int) -> Bool {
   any chain: List<Size> {
-    ties_match(links, chain, cited) and network.is_chain(links, chain, from, to)
+    ties_match(links, chain, cited) and chains.is_chain(links, chain, from, to)
   }
 }
 
@@ -103,17 +103,17 @@ proof fn chain_has_links(
   if found is some(number) {
     if rest.is_empty() {
       prove ties_match(links, [number], cited)
-        and network.is_chain(links, [number], numbers[from], numbers[to])
+        and chains.is_chain(links, [number], numbers[from], numbers[to])
     } else {
       chain_has_links(observations, numbers, links, rest, from, before)
       prove every chain: List<Size> {
         if ties_match(links, chain, rest)
-            and network.is_chain(links, chain, numbers[from], numbers[before]) {
+            and chains.is_chain(links, chain, numbers[from], numbers[before]) {
           has_links(links, cited, numbers[from], numbers[to])
         }
       } by {
         prove ties_match(links, chain + [number], cited)
-          and network.is_chain(links, chain + [number], numbers[from], numbers[to])
+          and chains.is_chain(links, chain + [number], numbers[from], numbers[to])
       }
     }
   }
@@ -128,11 +128,11 @@ proof fn loop_has_links(
   require mirrors(observations, numbers, links)
   require links.size <= Size.max_items() and cited.size <= Size.max_items()
   require is_drawn_from(cited, observations) and is_loop(cited)
-  claim any chain: List<Size> { chain.size == cited.size and network.is_loop(links, chain) }
+  claim any chain: List<Size> { chain.size == cited.size and chains.is_loop(links, chain) }
 
   prove every feature: Text {
     if is_chain(cited, feature, feature) {
-      any chain: List<Size> { chain.size == cited.size and network.is_loop(links, chain) }
+      any chain: List<Size> { chain.size == cited.size and chains.is_loop(links, chain) }
     }
   } by {
     chain_has_links(observations, numbers, links, cited, feature, feature)
@@ -147,7 +147,7 @@ proof fn links_have_loop(
   cited: [Observation],
 ) {
   require is_numbering(numbers) and mirrors(observations, numbers, links)
-  require network.is_loop(links, chain)
+  require chains.is_loop(links, chain)
   require cited.size == chain.size
     and every at, number in chain { cited[at] == observations[links[number].source] }
   claim is_drawn_from(cited, observations) and is_loop(cited) and ties_match(links, chain, cited)

@@ -1,30 +1,5 @@
-// Why a chain of links that fit the ranks only climbs, and so why the shortest loop through the
-// only link that doesn't is the shortest of all.
+// Why the shortest loop through the only link that doesn't fit the ranks is the shortest of all.
 part of network
-
-spec fn is_fitting(link: Link, ranks: [Size]) -> Bool {
-  ranks.get(link.older) is some(low)
-    and ranks.get(link.younger) is some(high)
-    and if link.is_tie { low == high } else { low < high }
-}
-
-spec fn has_contact(links: [Link], chain: [Size]) -> Bool {
-  any number in chain { number < links.size and not links[number].is_tie }
-}
-
-proof fn fitting_chain_climbs(links: [Link], ranks: [Size], chain: [Size], from: Size, to: Size) {
-  require is_chain(links, chain, from, to)
-  require every number in chain { is_fitting(links[number], ranks) }
-  decreases chain.size
-  claim from < ranks.size and to < ranks.size and ranks[from] <= ranks[to]
-  claim (ranks[from] < ranks[to]) == has_contact(links, chain)
-  claim stays_below(links, ranks, chain, ranks[to])
-
-  last = chain.size - 1
-  if last > 0 {
-    fitting_chain_climbs(links, ranks, chain[..last], from, links[chain[last]].older)
-  }
-}
 
 spec fn is_only_misfit(links: [Link], ranks: [Size], doubted: Link) -> Bool {
   (every link in links { is_fitting(link, ranks) or link.says_same(doubted) })
@@ -49,7 +24,7 @@ proof fn way_back_closes_loop(links: [Link], ranks: [Size], number: Size, chain:
 
   doubted = links[number]
   if doubted.is_tie and not has_contact(links, chain) {
-    fitting_chain_climbs(links, ranks, chain, doubted.younger, doubted.older)
+    chains.fitting_chain_climbs(links, ranks, chain, doubted.younger, doubted.older)
   }
 }
 
@@ -69,7 +44,7 @@ proof fn loop_has_way_back(links: [Link], ranks: [Size], doubted: Link, chain: L
       climb_is_way_back(links, ranks, doubted, rest, crossed.younger, crossed.older)
     }
   } else {
-    fitting_chain_climbs(links, ranks, chain, links[chain[0]].older, links[chain[0]].older)
+    chains.fitting_chain_climbs(links, ranks, chain, links[chain[0]].older, links[chain[0]].older)
   }
 }
 
@@ -96,6 +71,6 @@ proof fn climb_is_way_back(
       climb_is_way_back(links, ranks, tie, chain[at + 1..], links[chain[at]].younger, to)
     }
   } else {
-    fitting_chain_climbs(links, ranks, chain, from, to)
+    chains.fitting_chain_climbs(links, ranks, chain, from, to)
   }
 }

@@ -67,16 +67,6 @@ spec fn has_grown(
     }
 }
 
-spec fn is_within(ranks: [Size], feature: Size, max_rank: Int) -> Bool {
-  feature < ranks.size and ranks[feature] <= max_rank
-}
-
-spec fn stays_below(links: [Link], ranks: [Size], chain: [Size], max_rank: Int) -> Bool {
-  every number in chain {
-    number < links.size and is_within(ranks, links[number].older, max_rank)
-  }
-}
-
 spec fn stays_within(links: [Link], ranks: [Size], chain: [Size], limits: Limits) -> Bool {
   keeps_to(links, chain, limits.ties) and stays_below(links, ranks, chain, limits.max_rank)
 }
