@@ -5,6 +5,7 @@ import ./chains { Link, Ties }
 import ./evidence {
   History, allows_order, can_all_be_true, has_contact, has_tie, is_chain, is_drawn_from, is_loop,
 }
+import ./loops
 import ./network { Network }
 import ./notebook { Notebook }
 import ./observation { Observation }
@@ -86,7 +87,7 @@ pub fn AgeOrder.new(notebook: Notebook) -> AgeOrder fails Conflict {
   observations = notebook.standing()
   numbers = number_features(notebook.observations)
   links = Network(numbers.size, links_of(observations, numbers))
-  found = links.shortest_loop()
+  found = loops.shortest(links)
   prove every other: List<Observation> {
     if is_drawn_from(other, observations) and is_loop(other) {
       found is some(chain) and chain.size <= other.size
@@ -104,7 +105,7 @@ pub fn AgeOrder.new(notebook: Notebook) -> AgeOrder fails Conflict {
   }
 
   if found is some(shortest) {
-    chain = links.turn_to_start(shortest)
+    chain = loops.turn_to_start(links, shortest)
     cited = cite(observations, links.links, chain)
     proof links_have_loop(observations, numbers, links.links, chain, cited)
     proof evidence.loop_is_impossible(cited)

@@ -1,18 +1,16 @@
-// The searches for a shortest chain and a shortest loop.
-part proofs/climbing, proofs/network
+// The links, ranked and indexed by feature, and the breadth-first search for a shortest chain. The
+// searches for a loop are built on that one, and loops.stet says how.
+part proofs/network
 
-import ./chains {
-  Link, Ties, has_contact, is_chain, is_fitting, is_loop, is_within, keeps_to, stays_below,
-}
+import ./chains { Link, Ties, is_chain, is_fitting, is_within, keeps_to, stays_below }
 import ./ranking { ties_are_level }
-import ./suspects { Suspect }
 
 pub type Network {
   pub readonly feature_count: Size,
   pub readonly links: List<Link>,
   // For each feature, the links in which it's the older one.
   pub readonly leaving: List<List<Size>>,
-  ranks: List<Size>,
+  pub readonly ranks: List<Size>,
   // Whether every link fits the ranks, as they do if there's no loop.
   is_ordered: Bool,
 }
@@ -36,109 +34,6 @@ pub fn Network.new(feature_count: Size, take links: List<Link>) -> Network {
   ranks = ranking.rank_features(feature_count, links)
   is_ordered = links.all(link => link.fits(ranks))
   Network { feature_count, links, leaving, ranks, is_ordered }
-}
-
-// Returns a loop with the fewest links, if there's any.
-pub fn Network.shortest_loop(self) -> List<Size>? {
-  claim if result is some(chain) { is_loop(@links, chain) }
-  claim every other: List<Size> {
-    if is_loop(@links, other) { result is some(chain) and chain.size <= other.size }
-  }
-
-  // Each peak may cost a search of the whole network, and one mistake can make thousands of them.
-  if ranking.has_many_peaks(@links, @ranks)
-      and suspects.find(self) is some(suspect)
-      and @is_explained_by(suspect) {
-    spec doubted = @links[suspect.number]
-    prove every way: List<Size> {
-      if is_way_back(@links, way, doubted) { is_loop(@links, [suspect.number] + way) }
-    } by {
-      way_back_closes_loop(@links, suspect.ranks, suspect.number, way)
-    }
-
-    found = @shortest_loop_through(suspect.number)
-    prove every other: List<Size> {
-      if is_loop(@links, other) { found is some(chain) and chain.size <= other.size }
-    } by {
-      if doubted.older != doubted.younger {
-        loop_has_way_back(@links, suspect.ranks, doubted, other)
-      }
-    }
-
-    return found
-  }
-
-  @shortest_loop_from_peaks()
-}
-
-// Every link fits the suspect's ranks, unless it says the same as the suspect. If that's a tie,
-// it's the link that leads down, which is the way that a loop has to cross it.
-fn Network.is_explained_by(self, suspect: Suspect) -> Bool {
-  claim if result {
-    suspect.number < @links.size and is_only_misfit(@links, suspect.ranks, @links[suspect.number])
-  }
-
-  (doubted, ranks) = (@links[suspect.number], suspect.ranks[..])
-  @links.all(link => link.fits(ranks) or link.says_same(doubted))
-    and (not doubted.is_tie or ranks[doubted.younger] < ranks[doubted.older])
-}
-
-// This link, and then the shortest way back to its start. A tie can't be its own way back.
-pub fn Network.shortest_loop_through(self, number: Size) -> List<Size>? {
-  link = @links[number]
-  if link.younger == link.older { return [number] }
-  [number] + (try @shortest_chain(link.younger, link.older, :all_but(link)))
-}
-
-// Tied features share a rank, so every loop leaves its highest rank by a contact. A search from
-// each feature can therefore start with a contact, and leave out the features that outrank it. Most
-// searches then end at once, and where there's no loop, they all do.
-fn Network.shortest_loop_from_peaks(self) -> List<Size>? {
-  claim if result is some(chain) { is_loop(@links, chain) }
-  claim every other: List<Size> {
-    if is_loop(@links, other) { result is some(chain) and chain.size <= other.size }
-  }
-
-  var shortest: List<Size>? = none
-  for feature, max_rank in @ranks {
-    // No loop that peaks at an earlier feature is shorter than the best so far.
-    invariant every other: List<Size> {
-      if starts_at_peak(@links, @ranks, other) and @links[other[0]].older < feature {
-        shortest is some(chain) and chain.size <= other.size
-      }
-    }
-
-    max_links = if shortest is some(chain) { chain.size - 1 } else { Int.max_value() }
-    limits = Limits { ties: :not_from(feature), max_links, max_rank }
-    if @search(feature, feature, limits) is some(chain) { shortest = chain }
-  }
-
-  prove every other: List<Size> {
-    if is_loop(@links, other) { shortest is some(chain) and chain.size <= other.size }
-  } by {
-    can_start_at_peak(@links, @ranks, other)
-  }
-
-  shortest
-}
-
-// Turns a loop so that it starts with the tie whose source comes first, or if it has none, at its
-// highest feature. So it's listed the same way whichever search found it.
-pub fn Network.turn_to_start(self, chain: [Size]) -> List<Size> {
-  proved require is_loop(@links, chain)
-  claim is_loop(@links, result) and result.size == chain.size
-  claim every number in result {
-    if @links[number].is_tie {
-      @links[result[0]].is_tie and @links[result[0]].source <= @links[number].source
-    }
-  }
-
-  ties = chain.filter(number => @links[number].is_tie)
-  first = ties.min_by(number => @links[number].source)
-    else chain.min_by(number => (-@ranks[@links[number].older], @links[number].older))
-    else panic("a loop has a link")
-  at = chain.find(first) else panic("the link came from the chain")
-  chain[at..] + chain[..at]
 }
 
 // Returns a chain with the fewest links, if there's any. It has at least one, even if `from` is
@@ -171,7 +66,7 @@ pub fn Network.shortest_chain(self, from: Size, to: Size, ties: Ties = :every_ti
 }
 
 // What a search may cross, how far it may go, and the highest rank that it may pass through.
-type Limits { ties: Ties, max_links: Int = Int.max_value(), max_rank: Int = Int.max_value() }
+pub data Limits { ties: Ties, max_links: Int = Int.max_value(), max_rank: Int = Int.max_value() }
 
 fn Limits.admit(self, link: Link, ranks: [Size]) -> Bool {
   ranks[link.younger] <= @max_rank and @ties.allow(link)
@@ -181,7 +76,7 @@ fn Limits.admit(self, link: Link, ranks: [Size]) -> Bool {
 type Arrival { depth: Size, link: Size? }
 
 // Searches breadth first for the shortest of the chains that are within the limits.
-fn Network.search(self, from: Size, to: Size, limits: Limits) -> List<Size>? {
+pub fn Network.search(self, from: Size, to: Size, limits: Limits) -> List<Size>? {
   require from < @feature_count
   claim if result is some(chain) {
     is_chain(@links, chain, from, to)

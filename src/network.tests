@@ -1,7 +1,11 @@
 import random
 
 // The contacts are numbered first, and then each tie, forward and back.
-fn network_of(feature_count: Size, pairs: [(Size, Size)], ties: [(Size, Size)] = []) -> Network {
+pub fn network_of(
+  feature_count: Size,
+  pairs: [(Size, Size)],
+  ties: [(Size, Size)] = [],
+) -> Network {
   var links = List<Link>()
   for source, (older, younger) in pairs + ties {
     is_tie = source >= pairs.size
@@ -29,19 +33,6 @@ test "a chain only leads back to its start around a loop" {
   expect network.shortest_chain(3, 3) == [3]
 }
 
-test "two ways to the same feature aren't a loop" {
-  expect network_of(0, []).shortest_loop() is none
-  expect network_of(4, [(0, 1), (0, 2), (1, 3), (2, 3), (0, 1)]).shortest_loop() is none
-}
-
-test "the shortest loop is found, whether it comes before, after or inside a longer one" {
-  long: List<(Size, Size)> = [(0, 1), (1, 2), (2, 3), (3, 0)]
-  expect network_of(6, [(4, 5), (5, 4)] + long).shortest_loop()?.sorted() == [0, 1]
-  expect network_of(6, long + [(4, 5), (5, 4)]).shortest_loop()?.sorted() == [4, 5]
-  expect network_of(4, long + [(1, 3)]).shortest_loop()?.sorted() == [0, 3, 4]
-  expect network_of(4, long + [(2, 2)]).shortest_loop() == [4]
-}
-
 test "a chain crosses a tie either way, unless ties are ruled out" {
   network = network_of(4, [(0, 1), (1, 2), (2, 3)], ties: [(3, 1)])
   expect network.shortest_chain(0, 3) == [0, 4]
@@ -50,23 +41,9 @@ test "a chain crosses a tie either way, unless ties are ruled out" {
   expect network.shortest_chain(3, 2, :no_ties) is none
 }
 
-test "ties alone aren't a loop, and don't hide a longer one" {
-  ring: List<(Size, Size)> = [(0, 1), (1, 2), (2, 0), (0, 0), (1, 0)]
-  expect network_of(3, [], ties: ring).shortest_loop() is none
-  expect network_of(5, [(0, 3), (3, 4), (4, 2)], ties: ring).shortest_loop()?.sorted()
-    == [0, 1, 2, 7]
-}
+pub type Feature = Size where it < 8
 
-test "a tie counts toward the size of a loop, as a contact does" {
-  ties: List<(Size, Size)> = [(1, 2), (2, 3), (3, 0)]
-  expect network_of(4, [(0, 1)], ties).shortest_loop() == [0, 1, 3, 5]
-  expect network_of(7, [(0, 1), (4, 5), (5, 6), (6, 4)], ties).shortest_loop()?.sorted()
-    == [1, 2, 3]
-}
-
-type Feature = Size where it < 8
-
-// The speed of `shortest_loop` rests on this. A network this small has too few peaks to lift any.
+// The speed of `loops.shortest` rests on this. A network this small has too few peaks to lift any.
 test "a link only leads to a lower rank if it's part of a loop" (pairs: List<(Feature, Feature)>) {
   network = network_of(8, pairs.map(((older, younger)) => (Size(older), Size(younger))))
   for link in network.links {
@@ -76,9 +53,9 @@ test "a link only leads to a lower rank if it's part of a loop" (pairs: List<(Fe
   }
 }
 
-type Pairs = List<(Feature, Feature)>
+pub type Pairs = List<(Feature, Feature)>
 
-fn widened(pairs: Pairs) -> List<(Size, Size)> { pairs.map(((a, b)) => (Size(a), Size(b))) }
+pub fn widened(pairs: Pairs) -> List<(Size, Size)> { pairs.map(((a, b)) => (Size(a), Size(b))) }
 
 test "with ties too, only a contact in a loop starts a long search" (pairs: Pairs, ties: Pairs) {
   network = network_of(8, widened(pairs), widened(ties))
@@ -122,48 +99,4 @@ test "a few mistakes bring few long searches, however the features are numbered"
   network = network_of(count, pairs.map(((older, younger)) => (numbers[older], numbers[younger])))
   downward = network.links.filter(link => network.ranks[link.younger] < network.ranks[link.older])
   expect Set.of(downward.map(link => link.older)).size <= 40
-}
-
-// Small networks have few peaks, so `shortest_loop` wouldn't look for a suspect in them.
-fn expect_suspect_exactly_if_one_mistake(network: Network) {
-  shortest = network.shortest_loop_from_peaks()
-  is_one_mistake = shortest is not none and network.links.any(doubted => {
-    rest = network.links.filter(link => not link.says_same(doubted))
-    Network(network.feature_count, rest).shortest_loop_from_peaks() is none
-  })
-
-  found = suspects.find(network)
-  expect (found is not none) == is_one_mistake
-  if found is some(suspect) {
-    expect network.is_explained_by(suspect)
-    expect network.shortest_loop_through(suspect.number)?.size == shortest?.size
-  }
-}
-
-test "there's a suspect exactly when one mistake explains every loop" (pairs: Pairs, ties: Pairs) {
-  expect_suspect_exactly_if_one_mistake(network_of(8, widened(pairs), widened(ties)))
-}
-
-test "one or two links that are added to a true network are suspected likewise" (seed: u32) {
-  var rng = random.new(seed), pairs = List<(Size, Size)>(), ties = List<(Size, Size)>()
-  ages = List.filled_by(30, _ => rng.below(8))
-  for _ in 0..200 {
-    (a, b): (Size, Size) = (rng.below(30), rng.below(30))
-    if ages[a] == ages[b] { ties.push((a, b)) }
-    if ages[a] == ages[b] + 1 { pairs.push((a, b)) }
-  }
-
-  for _ in 0..2 {
-    edit list = if rng.below(2) == 0 { pairs } else { ties }
-    list.insert(rng.below(list.size + 1), (rng.below(30), rng.below(30)))
-    expect_suspect_exactly_if_one_mistake(network_of(30, pairs, ties))
-  }
-}
-
-test "a loop is listed the same way wherever it was entered" (pairs: Pairs, ties: Pairs, by: u8) {
-  network = network_of(8, widened(pairs), widened(ties))
-  if network.shortest_loop() is some(chain) {
-    at = Int(by) % chain.size
-    expect network.turn_to_start(chain[at..] + chain[..at]) == network.turn_to_start(chain)
-  }
 }

@@ -1,4 +1,4 @@
-// Ranks the features for `Network.shortest_loop_from_peaks`, whose search from a feature ends at
+// Ranks the features for `peaks.shortest_loop`, whose search from a feature ends at
 // once unless the feature is a *peak*, with a contact that leads to no higher rank. Any ranks that
 // put tied features level would give right answers, but it's only fast if there are few peaks, or
 // the loops are short. Where there's no loop, the ranks also tell a search for a chain how high to

@@ -1,5 +1,5 @@
 // Why the shortest loop through the only link that doesn't fit the ranks is the shortest of all.
-part of network
+part of suspects
 
 spec fn is_only_misfit(links: [Link], ranks: [Size], doubted: Link) -> Bool {
   (every link in links { is_fitting(link, ranks) or link.says_same(doubted) })
