@@ -1,14 +1,13 @@
-// Ranks the features for `peaks.shortest_loop`, whose search from a feature ends at
-// once unless the feature is a *peak*, with a contact that leads to no higher rank. Any ranks that
-// put tied features level would give right answers, but it's only fast if there are few peaks, or
-// the loops are short. Where there's no loop, the ranks also tell a search for a chain how high to
-// go.
+// Ranks the features, so that tied ones are level and contacts climb, as far as the loops allow. A
+// *peak* is a feature with a contact that doesn't climb, and the search for a loop is only fast if
+// there are few of them, or the loops are short. loops.stet has the plan. Where there's no loop,
+// the ranks also tell a search for a chain how high to go.
 import graph
 import ./chains { Link }
 
-// Each peak, and each round of ranking, may cost a pass over all the links.
+// Each peak, and each lift, may cost a pass over all the links.
 const few_peaks = 8
-const max_rounds = 32
+const max_lifts = 32
 
 pub spec fn ties_are_level(links: [Link], ranks: [Size]) -> Bool {
   every link in links {
@@ -17,20 +16,23 @@ pub spec fn ties_are_level(links: [Link], ranks: [Size]) -> Bool {
 }
 
 pub fn has_many_peaks(links: [Link], ranks: [Size]) -> Bool {
-  Set.of(links.filter(link => not link.fits(ranks)).map(link => link.older)).size > few_peaks
+  var peaks = Set<Size>()
+  for link in links {
+    if link.fits(ranks) { continue }
+    peaks.add(link.older)
+    if peaks.size > few_peaks { return true }
+  }
+
+  false
 }
 
 // With no feature lifted, a link only fails to fit the ranks if it's a contact in a loop.
 pub fn rank_plainly(feature_count: Size, links: [Link]) -> List<Size> {
-  rank_features(feature_count, links, max_lifts: 0)
+  rank_features(feature_count, links, may_lift: false)
 }
 
 // Features that ties join are ranked as one, with the first of them standing for the rest.
-pub fn rank_features(
-  feature_count: Size,
-  links: [Link],
-  max_lifts: Size = max_rounds,
-) -> List<Size> {
+pub fn rank_features(feature_count: Size, links: [Link], may_lift: Bool = true) -> List<Size> {
   require every link in links { link.older < feature_count and link.younger < feature_count }
   claim result.size == feature_count and ties_are_level(links, result)
 
@@ -52,21 +54,29 @@ pub fn rank_features(
     link.younger = firsts[link.younger]
   }
 
-  ranks = rank_by_contacts(feature_count, contacts, max_lifts)
+  // A contact within one set of tied features is level whatever the ranks. It makes a peak for the
+  // search, but no lift would cure it, so it isn't counted here.
+  contacts.retain(link => link.older != link.younger)
+
+  ranks = if may_lift {
+    lifted_ranks(feature_count, contacts)
+  } else {
+    depth_first_ranks(feature_count, contacts)
+  }
+
   firsts.map(first => ranks[first])
 }
 
 // One mistake can close thousands of loops, and depth-first order may give each its own peak. So
 // this lifts a feature that many of them pass through above all the others, and ranks those again.
-fn rank_by_contacts(feature_count: Size, take contacts: List<Link>, max_lifts: Size) -> List<Size> {
+fn lifted_ranks(feature_count: Size, take contacts: List<Link>) -> List<Size> {
   claim result.size == feature_count
 
   var ranks = depth_first_ranks(feature_count, contacts), rest = contacts, lifted = List<Size>()
   for _ in 0..max_lifts {
-    downward = rest.filter(link => ranks[link.younger] < ranks[link.older])
-    if Set.of(downward.map(link => link.older)).size <= few_peaks { break }
+    if not has_many_peaks(rest, ranks) { break }
 
-    peak = busiest_peak(ranks, downward)
+    peak = busiest_peak(ranks, downward: rest.filter(link => not link.fits(ranks)))
     lifted.push(peak)
     rest.retain(link => link.older != peak)
     ranks = depth_first_ranks(feature_count, rest)
