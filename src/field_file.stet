@@ -12,6 +12,7 @@ import ./field_format {
   words_of,
 }
 import ./look_alikes { are_alike }
+import ./mixups { Mention, Mixup }
 import ./notebook { LabelInUse, Notebook, UnknownLabel }
 import ./observation { Observation, Relation }
 import ./slips { differ_by_slip }
@@ -145,15 +146,10 @@ pub fn parse_lines(lines: [Str]) -> Notebook {
     }
   }
 
-  if find_look_alike(book.observations) is some(found) {
-    problem = Problem.look_alike(found.name, found.earlier, line_numbers[found.earlier_at])
-    fail BadLine { number: line_numbers[found.at], problem }
-  }
-
-  if find_slip(book.observations) is some(found) {
-    problem = Problem.slip(found.name, found.earlier, line_numbers[found.earlier_at])
-    fail BadLine { number: line_numbers[found.at], problem }
-  }
+  refuse_any(:look_alike, labels_of(book.observations, line_numbers))
+  features = features_of(book.observations, line_numbers)
+  refuse_any(:look_alike, features)
+  refuse_any(:slip, features)
 
   // These come last, so that a withdrawal can be written above its observation.
   for done, (number, label) in withdrawals {
@@ -180,13 +176,13 @@ pub spec fn is_at_fault(lines: [Str], at: Int, problem: Problem) -> Bool {
     :unknown_label(reason) =>
       withdraws(lines[at], reason.label) and not is_label_in(lines, reason.label)
     :look_alike(name, earlier, number) => are_alike(name, earlier)
-      and field_format.mentions(lines[at], name)
+      and field_format.has_label_or_feature(lines[at], name)
       and lines.get(number - 1) is some(line)
-      and field_format.mentions(line, earlier)
+      and field_format.has_label_or_feature(line, earlier)
     :slip(name, earlier, number) => differ_by_slip(earlier, name)
-      and field_format.names_feature(lines[at], name)
+      and field_format.has_feature(lines[at], name)
       and lines.get(number - 1) is some(line)
-      and field_format.names_feature(line, earlier)
+      and field_format.has_feature(line, earlier)
     else => not is_well_formed(lines[at])
   }
 }
@@ -214,55 +210,33 @@ pub spec fn has_no_slips(observations: [Observation]) -> Bool {
   }
 }
 
-// Two spellings of what may be one name, and the positions of the observations that have them.
-type NamePair { earlier: Text, earlier_at: Size, name: Text, at: Size }
-
-fn find_look_alike(observations: [Observation]) -> NamePair? {
-  claim if result is some(found) {
-    are_alike(found.name, found.earlier)
-      and observations.get(found.at) is some(seen)
-      and field_format.has_name(seen, found.name)
-      and observations.get(found.earlier_at) is some(other)
-      and field_format.has_name(other, found.earlier)
-  } else {
-    has_no_look_alikes(observations)
-  }
-
-  labels = observations.map(seen => seen.label[..])
-  if look_alikes.find_pair(labels) is some((i, j)) {
-    return NamePair { earlier: labels[i], earlier_at: i, name: labels[j], at: j }
-  }
-
-  features = features_of(observations)
-  (i, j) = try look_alikes.find_pair(features)
-  NamePair { earlier: features[i], earlier_at: i / 2, name: features[j], at: j / 2 }
-}
-
-fn find_slip(observations: [Observation]) -> NamePair? {
-  claim if result is some(found) {
-    differ_by_slip(found.earlier, found.name)
-      and observations.get(found.at) is some(seen)
-      and field_format.has_feature(seen, found.name)
-      and observations.get(found.earlier_at) is some(other)
-      and field_format.has_feature(other, found.earlier)
-  } else {
-    has_no_slips(observations)
-  }
-
-  features = features_of(observations)
-  (i, j) = try slips.find_pair(features)
-  NamePair { earlier: features[i], earlier_at: i / 2, name: features[j], at: j / 2 }
-}
-
-fn features_of(observations: [Observation]) -> List<Str> {
-  claim result.size == 2 * observations.size
-  claim every at, seen in observations {
-    result[2 * at] == seen.subject and result[2 * at + 1] == seen.object
-  }
-
-  List.filled_by(2 * observations.size, i => {
-    if i % 2 == 0 { observations[i / 2].subject[..] } else { observations[i / 2].object[..] }
+fn labels_of(observations: [Observation], line_numbers: [Int]) -> List<Mention> {
+  List.filled_by(observations.size, at => {
+    Mention { name: observations[at].label, line_number: line_numbers[at] }
   })
+}
+
+fn features_of(observations: [Observation], line_numbers: [Int]) -> List<Mention> {
+  var features = List<Mention>()
+  features.reserve(2 * observations.size)
+  for at, seen in observations {
+    features.push(Mention { name: seen.subject, line_number: line_numbers[at] })
+    features.push(Mention { name: seen.object, line_number: line_numbers[at] })
+  }
+
+  features
+}
+
+// Refuses the later of two mentions that are mixed up in this way.
+fn refuse_any(mixup: Mixup, mentions: [Mention]) {
+  (i, j) = mixup.find_pair(mentions) else return
+  (earlier, later) = (mentions[i], mentions[j])
+  problem: Problem = match mixup {
+    :look_alike => :look_alike(later.name, earlier.name, earlier.line_number)
+    :slip => :slip(later.name, earlier.name, earlier.line_number)
+  }
+
+  fail BadLine { number: later.line_number, problem }
 }
 
 fn parse_line(line: Str) -> Line {

@@ -34,20 +34,18 @@ pub spec fn states(line: Str, seen: Observation) -> Bool {
     and object == seen.object
 }
 
-pub spec fn mentions(line: Str, name: Str) -> Bool {
-  any seen: Observation { states(line, seen) and has_name(seen, name) }
+pub spec fn has_label(line: Str, label: Str) -> Bool {
+  any seen: Observation { states(line, seen) and seen.label == label }
 }
 
-pub spec fn has_name(seen: Observation, name: Str) -> Bool {
-  seen.label == name or seen.subject == name or seen.object == name
+pub spec fn has_feature(line: Str, name: Str) -> Bool {
+  any seen: Observation {
+    states(line, seen) and (seen.subject == name or seen.object == name)
+  }
 }
 
-pub spec fn names_feature(line: Str, name: Str) -> Bool {
-  any seen: Observation { states(line, seen) and has_feature(seen, name) }
-}
-
-pub spec fn has_feature(seen: Observation, name: Str) -> Bool {
-  seen.subject == name or seen.object == name
+pub spec fn has_label_or_feature(line: Str, name: Str) -> Bool {
+  has_label(line, name) or has_feature(line, name)
 }
 
 // The line is `withdraw LABEL`.

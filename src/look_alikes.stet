@@ -1,55 +1,19 @@
-// Finds two names that a reader would take for one. Unlike the differences that `spelling.tidy`
+// Says which two names a reader would take for one. Unlike the differences that `spelling.tidy`
 // removes, these have no right spelling to settle on, so the user has to choose.
 import unicode
 import ./spelling
-
-// The positions of two different names that have the same shape, the earlier one first.
-pub fn find_pair(names: [Str]) -> (Size, Size)? {
-  claim if result is some((i, j)) { i < j < names.size and are_alike(names[i], names[j]) }
-  claim if result is none {
-    every a in names {
-      every b in names { not are_alike(a, b) }
-    }
-  }
-
-  // Most names are plain, and are their own shape, so only the others are stored.
-  var first_with_shape = Map<Text, Size>()
-  for at, name in names {
-    invariant every shape, i in first_with_shape {
-      i < at and not is_plain(names[i]) and shape_of(names[i]) == shape
-    }
-
-    invariant every each in names[..at] {
-      is_plain(each) or (first_with_shape.get(shape_of(each)) is some(i) and names[i] == each)
-    }
-
-    if is_plain(name) { continue }
-    first = first_with_shape.get_or_insert(shape_of(name), at)
-    if names[first] != name { return (first, at) }
-  }
-
-  for at, name in names {
-    invariant every each in names[..at] { not (is_plain(each) and first_with_shape.has(each)) }
-
-    if is_plain(name) and first_with_shape.get(name) is some(other) {
-      return (min(at, other), max(at, other))
-    }
-  }
-
-  none
-}
 
 pub fn are_alike(first: Str, second: Str) -> Bool {
   first != second and shape_of(first) == shape_of(second)
 }
 
-fn is_plain(name: Str) -> Bool {
+pub fn is_ascii_without_quotes(name: Str) -> Bool {
   name.bytes.all(byte => byte < 128 and byte is not '"' | '\'' | '`')
 }
 
 // Spells a name in ASCII where that looks the same, and leaves off any quotes around it.
-fn shape_of(name: Str) -> Text {
-  if is_plain(name) { return name }
+pub fn shape_of(name: Str) -> Text {
+  if is_ascii_without_quotes(name) { return name }
 
   var shape = ""
   for c in unicode.nfd(name).chars {

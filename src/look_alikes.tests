@@ -1,4 +1,5 @@
 import unicode
+import ./mixups { Mention, Mixup }
 
 // The names in each row look alike, and no two rows do.
 const rows: List<List<Text>> = [
@@ -25,6 +26,10 @@ fn names_with_rows() -> List<(Text, Int)> {
   var names = List<(Text, Int)>()
   for at, row in rows { names.append(row.map(name => (name, Int(at)))) }
   names
+}
+
+fn find_pair(names: [Str]) -> (Size, Size)? {
+  Mixup.look_alike.find_pair(names.map(name => Mention { name, line_number: 1 }))
 }
 
 test "two names are a pair exactly when they differ and look alike" {

@@ -1,70 +1,21 @@
-// Finds two names that differ only by a slip in typing: the case of a word, as in Shale and shale,
+// Says which two names differ only by a slip in typing: the case of a word, as in Shale and shale,
 // or a stop at the end, as in chalk. and chalk. A stop is a full stop, a comma or a semicolon.
 import unicode
 
 // In a shorter run of letters, case tells beds apart, as in 2a and 2A, or Tr and TR.
 const min_word_letters = 3
 
-// The positions of two names that differ by a slip, the earlier one first.
-pub fn find_pair(names: [Str]) -> (Size, Size)? {
-  claim if result is some((i, j)) { i < j < names.size and differ_by_slip(names[i], names[j]) }
-  claim if result is none {
-    every a in names {
-      every b in names { not differ_by_slip(a, b) }
-    }
-  }
-
-  // Plain names are their own keys, so only the others are stored, each spelling once.
-  var spellings = Map<Text, List<Size>>()
-  for at, name in names {
-    invariant every key, stored in spellings {
-      every i in stored {
-        i < at and not is_plain(names[i]) and key_of(names[i]) == key
-      }
-    }
-
-    invariant every each in names[..at] {
-      is_plain(each)
-        or (spellings.get(key_of(each)) is some(stored) and any i in stored { names[i] == each })
-    }
-
-    invariant every a in names[..at] {
-      every b in names[..at] { is_plain(a) or is_plain(b) or not differ_by_slip(a, b) }
-    }
-
-    if is_plain(name) { continue }
-    edit earlier = spellings.get_or_insert(key_of(name), [])
-    if earlier.any(i => names[i] == name) { continue }
-    if earlier.first_where(i => differ_by_slip(names[i], name)) is some(i) { return (i, at) }
-    earlier.push(at)
-  }
-
-  for at, name in names {
-    invariant every a in names[..at] {
-      every b in names { not (is_plain(a) and differ_by_slip(b, a)) }
-    }
-
-    if is_plain(name)
-        and spellings.get(name) is some(others)
-        and others.first_where(i => differ_by_slip(names[i], name)) is some(other) {
-      return (min(at, other), max(at, other))
-    }
-  }
-
-  none
-}
-
 pub fn differ_by_slip(first: Str, second: Str) -> Bool {
   first != second and key_of(first) == key_of(second) and have_same_letters(first, second)
 }
 
-fn is_plain(name: Str) -> Bool {
+pub fn is_ascii_without_capitals_or_stops(name: Str) -> Bool {
   name.bytes.all(byte => byte < 128 and byte is not 'A'..='Z') and without_stops(name) == name
 }
 
 // What's left of a name without the stops at its end, or the case of its words.
-fn key_of(name: Str) -> Text {
-  if is_plain(name) { return name }
+pub fn key_of(name: Str) -> Text {
+  if is_ascii_without_capitals_or_stops(name) { return name }
 
   var key = "", rest = without_stops(name)
   while not rest.is_empty() {

@@ -101,13 +101,13 @@ pub proof fn invisible_is_ignored(before: Str, mark: Char, after: Str) {
 
 // Printable ASCII, with single spaces between its words, is left just as it is.
 pub proof fn plain_text_is_kept(text: [u8]) {
-  require is_plain(text) and text.trim() == text
+  require is_single_spaced_ascii(text) and text.trim() == text
   claim tidied(text) == text
 
   plain_is_seen(text, 0)
 }
 
-spec fn is_plain(text: [u8]) -> Bool {
+spec fn is_single_spaced_ascii(text: [u8]) -> Bool {
   every at, byte in text {
     ' ' <= byte <= '~' and not (byte == ' ' and text.get(at - 1) == ' ')
   }

@@ -14,7 +14,7 @@ proof fn invisible_is_skipped(seen: [u8], before: [Int], mark: Char, after: [Int
 }
 
 proof fn plain_is_seen(text: [u8], at: Int) {
-  require is_plain(text) and 0 <= at <= text.size
+  require is_single_spaced_ascii(text) and 0 <= at <= text.size
   decreases text.size - at
   claim seen_after(text[..at], utf8_chars(text[at..])) == text
 
