@@ -103,65 +103,15 @@ pub fn parse_lines(lines: [Str]) -> Notebook {
     1 <= bad.number <= lines.size and is_at_fault(lines, bad.number - 1, bad.problem)
   }
 
-  var book = Notebook(), line_numbers = List<Int>(), withdrawals = List<(Int, Text)>()
-  for at, line in lines {
-    invariant every seen: Observation {
-      book.observations.has(seen) == is_stated_in(lines[..at], seen)
-    }
-
-    invariant book.withdrawn.is_empty()
-    invariant every label: Text {
-      if is_withdrawn_in(lines[..at], label) {
-        any each in withdrawals { each.1 == label }
-      }
-    }
-
-    invariant every each in withdrawals {
-      1 <= each.0 <= at and withdraws(lines[each.0 - 1], each.1)
-    }
-
-    invariant line_numbers.size == book.observations.size
-    invariant every i, each in line_numbers {
-      1 <= each <= at and states(lines[each - 1], book.observations[i])
-    }
-
-    invariant every each in lines[..at] { is_well_formed(each) }
-    invariant field_format.has_distinct_labels(lines[..at])
-
-    number = at + 1
-    entry = parse_line(line) catch problem { fail BadLine { number, problem } }
-    match take entry {
-      :blank => {}
-      :observation(seen) => {
-        book.add(seen) catch reason {
-          first = book.observations.find_where(earlier => earlier.label == reason.label)
-            else panic("the label is in use")
-          repeated = RepeatedLabel { label: reason.label, earlier_line: line_numbers[first] }
-          fail BadLine { number, problem: :label_in_use(repeated) }
-        }
-
-        line_numbers.push(number)
-      }
-      :withdrawal(label) => withdrawals.push((number, label))
-    }
-  }
-
-  refuse_any(:look_alike, labels_of(book.observations, line_numbers))
-  features = features_of(book.observations, line_numbers)
+  // The order of these steps decides which refusal a user gets. The first stops at the earliest
+  // line that's badly formed or repeats a label.
+  var draft = read_draft(lines)
+  refuse_any(:look_alike, draft.labels())
+  features = draft.features()
   refuse_any(:look_alike, features)
   refuse_any(:slip, features)
-
-  // These come last, so that a withdrawal can be written above its observation.
-  for done, (number, label) in withdrawals {
-    invariant every seen: Observation { book.observations.has(seen) == is_stated_in(lines, seen) }
-    invariant every other: Text {
-      book.withdrawn.has(other) == any each in withdrawals[..done] { each.1 == other }
-    }
-
-    book.withdraw(label) catch reason { fail BadLine { number, problem: :unknown_label(reason) } }
-  }
-
-  book
+  draft.apply_withdrawals()
+  draft.book
 }
 
 pub spec fn is_at_fault(lines: [Str], at: Int, problem: Problem) -> Bool {
@@ -170,8 +120,8 @@ pub spec fn is_at_fault(lines: [Str], at: Int, problem: Problem) -> Bool {
   match problem {
     // Both lines have the label. No label is repeated before this line, so they're its first two.
     :label_in_use(repeated) => 1 <= repeated.earlier_line <= at
-      and is_label_in([lines[repeated.earlier_line - 1]], repeated.label)
-      and is_label_in([lines[at]], repeated.label)
+      and field_format.has_label(lines[repeated.earlier_line - 1], repeated.label)
+      and field_format.has_label(lines[at], repeated.label)
       and field_format.has_distinct_labels(lines[..at])
     :unknown_label(reason) =>
       withdraws(lines[at], reason.label) and not is_label_in(lines, reason.label)
@@ -210,21 +160,132 @@ pub spec fn has_no_slips(observations: [Observation]) -> Bool {
   }
 }
 
-fn labels_of(observations: [Observation], line_numbers: [Int]) -> List<Mention> {
-  List.filled_by(observations.size, at => {
-    Mention { name: observations[at].label, line_number: line_numbers[at] }
+// What the lines say. The withdrawals wait until the end, so that one can be written above its
+// observation. `line_numbers` has the line of each observation in the book.
+type Draft { book: Notebook, line_numbers: List<Int>, withdrawals: List<Withdrawal> }
+
+type Withdrawal { label: Text, line_number: Int }
+
+spec fn Draft.has_observations_of(self, lines: [Str]) -> Bool {
+  (every seen: Observation { @book.observations.has(seen) == is_stated_in(lines, seen) })
+    and @line_numbers.size == @book.observations.size
+    and every at, number in @line_numbers {
+      1 <= number <= lines.size and states(lines[number - 1], @book.observations[at])
+    }
+}
+
+spec fn Draft.has_withdrawals_of(self, lines: [Str]) -> Bool {
+  @book.withdrawn.is_empty()
+    and (every label: Text {
+      if is_withdrawn_in(lines, label) {
+        any each in @withdrawals { each.label == label }
+      }
+    })
+    and every each in @withdrawals {
+      1 <= each.line_number <= lines.size and withdraws(lines[each.line_number - 1], each.label)
+    }
+}
+
+fn read_draft(lines: [Str]) -> Draft {
+  claim if succeeds {
+    result.has_observations_of(lines) and result.has_withdrawals_of(lines)
+  }
+
+  claim if succeeds {
+    (every line in lines { is_well_formed(line) }) and field_format.has_distinct_labels(lines)
+  }
+
+  claim if fails bad {
+    1 <= bad.number <= lines.size and is_at_fault(lines, bad.number - 1, bad.problem)
+  }
+
+  var draft = Draft { book: Notebook(), line_numbers: [], withdrawals: [] }
+  for at, line in lines {
+    invariant draft.has_observations_of(lines[..at])
+    invariant draft.has_withdrawals_of(lines[..at])
+    invariant every each in lines[..at] { is_well_formed(each) }
+    invariant field_format.has_distinct_labels(lines[..at])
+
+    number = at + 1
+    entry = parse_line(line) catch problem { fail BadLine { number, problem } }
+    match take entry {
+      :blank => {}
+      :observation(seen) => draft.add(seen, number)
+      :withdrawal(label) => draft.withdrawals.push(Withdrawal { label, line_number: number })
+    }
+  }
+
+  draft
+}
+
+fn Draft.add(edit self, take seen: Observation, number: Int) {
+  @book.add(seen) catch LabelInUse { label } {
+    repeated = RepeatedLabel { label, earlier_line: @line_with(label) }
+    fail BadLine { number, problem: :label_in_use(repeated) }
+  }
+
+  @line_numbers.push(number)
+}
+
+fn Draft.line_with(self, label: Str) -> Int {
+  at = @book.observations.find_where(seen => seen.label == label) else panic("the label is in use")
+  @line_numbers[at]
+}
+
+fn Draft.labels(self) -> List<Mention> {
+  List.filled_by(@book.observations.size, at => {
+    Mention { name: @book.observations[at].label, line_number: @line_numbers[at] }
   })
 }
 
-fn features_of(observations: [Observation], line_numbers: [Int]) -> List<Mention> {
+// Each observation's subject, and then its object.
+fn Draft.features(self) -> List<Mention> {
+  claim lists_features(result, @book.observations, @line_numbers)
+
   var features = List<Mention>()
-  features.reserve(2 * observations.size)
-  for at, seen in observations {
-    features.push(Mention { name: seen.subject, line_number: line_numbers[at] })
-    features.push(Mention { name: seen.object, line_number: line_numbers[at] })
+  features.reserve(2 * @book.observations.size)
+  for at, seen in @book.observations {
+    invariant lists_features(features, @book.observations[..at], @line_numbers)
+
+    features.push(Mention { name: seen.subject, line_number: @line_numbers[at] })
+    features.push(Mention { name: seen.object, line_number: @line_numbers[at] })
   }
 
   features
+}
+
+// Each feature is mentioned, and each mention has the line of an observation that names it.
+spec fn lists_features(
+  mentions: [Mention],
+  observations: [Observation],
+  line_numbers: [Int],
+) -> Bool {
+  (every seen in observations {
+    (any mention in mentions { mention.name == seen.subject })
+      and any mention in mentions { mention.name == seen.object }
+  })
+    and every mention in mentions {
+      any at, seen in observations {
+        line_numbers.get(at) == mention.line_number
+          and (mention.name == seen.subject or mention.name == seen.object)
+      }
+    }
+}
+
+fn Draft.apply_withdrawals(edit self) {
+  spec before = @book
+
+  for done, Withdrawal { label, line_number } in @withdrawals {
+    invariant @book.observations == before.observations
+    invariant every other: Text {
+      @book.withdrawn.has(other)
+        == (before.withdrawn.has(other) or any each in @withdrawals[..done] { each.label == other })
+    }
+
+    @book.withdraw(label) catch reason {
+      fail BadLine { number: line_number, problem: :unknown_label(reason) }
+    }
+  }
 }
 
 // Refuses the later of two mentions that are mixed up in this way.

@@ -67,6 +67,31 @@ test "a line that could be misread is refused, with its number" {
   expect_refusal("withdraw B", :unknown_label(UnknownLabel { label: "B" }))
 }
 
+test "of several faults, the kind decides which is refused, even if its line comes last" {
+  // Each is refused ahead of those above it.
+  faults: List<(Str, Problem)> = [
+    ("withdraw X9", :unknown_label(UnknownLabel { label: "X9" })),
+    ("B: Shale cuts z", :slip("Shale", "shale", 1)),
+    ("C: \u{443} cuts z", :look_alike("\u{443}", "y", 1)),
+    ("\u{410}: y cuts z", :look_alike("\u{410}", "A", 1)),
+    ("A: y cuts z", :label_in_use(RepeatedLabel { label: "A", earlier_line: 1 })),
+  ]
+
+  var text = "A: shale cuts y\n"
+  for at, (line, problem) in faults {
+    text.add("{line}\n")
+    expect parse(text) fails bad and bad == BadLine { number: at + 2, problem }
+  }
+}
+
+test "of a badly formed line and a repeated label, the earlier is refused" {
+  expect parse("A: x cuts y\nshale\nA: y cuts z") fails BadLine { number: 2, problem: :malformed }
+  expect parse("A: x cuts y\nA: y cuts z\nshale") fails BadLine {
+    number: 2,
+    problem: :label_in_use(_),
+  }
+}
+
 test "a quote or a comment that's stuck to a word doesn't become part of it" {
   line = each("_: a cuts c", "B: _ cuts a", "B: a cuts _", "withdraw _")
   for word in ["b\"", "b\"c", "\u{201c}b\u{201d}", "b\u{201d}", "\u{201e}b", "\u{ab}2\u{bb}"] {
