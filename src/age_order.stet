@@ -15,10 +15,10 @@ pub type AgeOrder {
   // Those that stood when it was built. Each contact has a link, and each tie has one each way.
   pub readonly observations: List<Observation>,
   numbers: Map<Text, Size>,
-  links: Network,
+  network: Network,
 }
-  claim is_numbering(@numbers) and @links.feature_count == @numbers.size
-  claim mirrors(@observations, @numbers, @links.links)
+  claim is_numbering(@numbers) and @network.feature_count == @numbers.size
+  claim mirrors(@observations, @numbers, @network.links)
   claim can_all_be_true(@observations)
 
 // Observations that can't all be true. They run around a loop from older to younger, crossing each
@@ -67,13 +67,6 @@ pub fn AgeOrder.new(notebook: Notebook) -> AgeOrder fails Conflict {
 
   claim if fails conflict { starts_with_first_tie(conflict.observations, standing) }
 
-  // No loop goes unreported, and none is shorter than the one that's reported.
-  claim every other: List<Observation> {
-    if is_drawn_from(other, standing) and is_loop(other) {
-      fails conflict and conflict.observations.size <= other.size
-    }
-  }
-
   // Any set that can't all be true, of whatever shape, brings a conflict that's no larger.
   claim every other: List<Observation> {
     if is_drawn_from(other, standing) and not can_all_be_true(other) {
@@ -86,14 +79,14 @@ pub fn AgeOrder.new(notebook: Notebook) -> AgeOrder fails Conflict {
 
   observations = notebook.standing()
   numbers = number_features(notebook.observations)
-  links = Network(numbers.size, links_of(observations, numbers))
-  found = loops.shortest(links)
+  network = Network(numbers.size, links_of(observations, numbers))
+  found = loops.shortest(network)
   prove every other: List<Observation> {
     if is_drawn_from(other, observations) and is_loop(other) {
       found is some(chain) and chain.size <= other.size
     }
   } by {
-    loop_has_links(observations, numbers, links.links, other)
+    loop_has_links(observations, numbers, network.links, other)
   }
 
   prove every other: List<Observation> {
@@ -105,14 +98,14 @@ pub fn AgeOrder.new(notebook: Notebook) -> AgeOrder fails Conflict {
   }
 
   if found is some(shortest) {
-    chain = loops.turn_to_start(links, shortest)
-    cited = cite(observations, links.links, chain)
-    proof links_have_loop(observations, numbers, links.links, chain, cited)
+    chain = loops.turn_to_start(network, shortest)
+    cited = cite(observations, network.links, chain)
+    proof links_have_loop(observations, numbers, network.links, chain, cited)
     proof evidence.loop_is_impossible(cited)
     fail Conflict { observations: cited }
   }
 
-  AgeOrder { observations, numbers, links }
+  AgeOrder { observations, numbers, network }
 }
 
 // If `cited` has ties, it starts with one, and the others come no earlier in `observations`.
@@ -271,35 +264,48 @@ fn AgeOrder.chain_between(self, from: Str, to: Str) -> List<Observation>? {
     evidence.chain_dates_its_ends(cited, from, to, history)
   }
 
-  shortest = try @shortest_chain(from, to, :every_tie)
+  shortest = try @shortest_chain(from, to, :contacts_and_ties)
   if not shortest.any(seen => seen.is_tie()) { return shortest }
-  @shortest_chain(from, to, :no_ties) else shortest
+  @shortest_chain(from, to, :contacts_only) else shortest
 }
 
-spec fn AgeOrder.is_chain_with(self, ties: Ties, chain: [Observation], from: Str, to: Str) -> Bool {
+// Which observations a chain may cite.
+type Citable = contacts_only | contacts_and_ties
+
+spec fn AgeOrder.is_chain_with(
+  self,
+  citable: Citable,
+  chain: [Observation],
+  from: Str,
+  to: Str,
+) -> Bool {
   is_drawn_from(chain, @observations)
     and is_chain(chain, from, to)
-    and if ties is :no_ties { not has_tie(chain) }
+    and if citable is :contacts_only { not has_tie(chain) }
 }
 
-fn AgeOrder.shortest_chain(self, from: Str, to: Str, ties: Ties) -> List<Observation>? {
+fn AgeOrder.shortest_chain(self, from: Str, to: Str, citable: Citable) -> List<Observation>? {
   require @has_feature(from) and @has_feature(to) and from != to
-  require ties is :every_tie | :no_ties
-  claim if result is some(cited) { @is_chain_with(ties, cited, from, to) }
+  claim if result is some(cited) { @is_chain_with(citable, cited, from, to) }
   claim every other: List<Observation> {
-    if @is_chain_with(ties, other, from, to) { result is some(cited) and cited.size <= other.size }
+    if @is_chain_with(citable, other, from, to) {
+      result is some(cited) and cited.size <= other.size
+    }
   }
 
-  found = @links.shortest_chain(@numbers[from], @numbers[to], ties)
+  ties: Ties = if citable is :contacts_only { :no_ties } else { :every_tie }
+  found = @network.shortest_chain(@numbers[from], @numbers[to], ties)
   prove every other: List<Observation> {
-    if @is_chain_with(ties, other, from, to) { found is some(chain) and chain.size <= other.size }
+    if @is_chain_with(citable, other, from, to) {
+      found is some(chain) and chain.size <= other.size
+    }
   } by {
-    chain_has_links(@observations, @numbers, @links.links, other, from, to)
+    chain_has_links(@observations, @numbers, @network.links, other, from, to)
   }
 
   chain = try found
-  cited = cite(@observations, @links.links, chain)
-  proof links_have_chain(@observations, @numbers, @links.links, chain, cited, from, to)
+  cited = cite(@observations, @network.links, chain)
+  proof links_have_chain(@observations, @numbers, @network.links, chain, cited, from, to)
   cited
 }
 
