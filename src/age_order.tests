@@ -1,5 +1,7 @@
 import random
+import ./field_file
 import ./observation { Relation }
+import ./surveys { sections, tied_boreholes }
 
 // Each entry is a label, a subject, a relation and an object.
 fn notebook_of(entries: [(Str, Str, Relation, Str)]) -> Notebook {
@@ -102,19 +104,8 @@ test "a misspelled feature is refused, and isn't called undetermined" {
   expect order.compare("dyke", "dyke") fails UnknownFeature { name: "dyke" }
 }
 
-// A quarry and a cliff, with an ash in each.
-fn sections() -> Notebook {
-  notebook_of([
-    ("N1", "north ash", :overlies, "sandstone"),
-    ("N2", "shale", :overlies, "north ash"),
-    ("S1", "south ash", :overlies, "limestone"),
-    ("S2", "coal", :overlies, "south ash"),
-    ("T1", "north ash", :correlates, "south ash"),
-  ])
-}
-
 test "order carries across a tie in both directions, until it's withdrawn" {
-  var book = sections()
+  var book = field_file.parse(sections)
   expect ask(book, "limestone", "shale") == "older by S1 T1 N2"
   expect ask(book, "coal", "sandstone") == "younger by N1 T1 S2"
   expect ask(book, "north ash", "coal") == "older by T1 S2"
@@ -125,7 +116,7 @@ test "order carries across a tie in both directions, until it's withdrawn" {
 }
 
 test "the same age is cited by the fewest ties, from the first feature to the second" {
-  var book = sections()
+  var book = field_file.parse(sections)
   book.add(Observation("T2", "west ash", :correlates, "south ash"))
   expect ask(book, "north ash", "west ash") == "same age by T1 T2"
   expect ask(book, "west ash", "north ash") == "same age by T2 T1"
@@ -150,7 +141,7 @@ test "contacts alone are cited if they prove the order, and otherwise the fewest
 }
 
 test "beds under one ash, or between the same two, aren't the same age" {
-  var book = sections()
+  var book = field_file.parse(sections)
   expect ask(book, "sandstone", "limestone") == "undetermined"
   book.add(Observation("N3", "north tuff", :overlies, "shale"))
   book.add(Observation("S3", "south tuff", :overlies, "coal"))
@@ -165,20 +156,7 @@ test "a contact between two tied features is a conflict of two" {
 }
 
 test "among many boreholes, the smallest conflict is found with several mistakes or with one" {
-  var book = Notebook()
-  for hole in 1..=20 {
-    for bed in 1..=5 {
-      name = "{hole}-{bed}"
-      if bed > 1 {
-        book.add(Observation("S{name}", name, :overlies, "{hole}-{bed - 1}"))
-      }
-
-      if hole > 1 {
-        book.add(Observation("T{name}", name, :correlates, "{hole - 1}-{bed}"))
-      }
-    }
-  }
-
+  var book = field_file.parse(tied_boreholes(holes: 20, beds: 5))
   relation: Relation = each(:overlies, :correlates)
   book.add(Observation("X1", "20-1", relation, "20-5"))
   book.add(Observation("X2", "1-1", relation, "1-4"))

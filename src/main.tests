@@ -1,16 +1,7 @@
 // These tests run the real main on a simulated machine.
 import server/scenarios { CommandResult, read_file, run_command, write_file }
 import ./observation { Relation }
-
-const outcrop = """
-  I1: conglomerate encloses granite
-  S1: shale overlies conglomerate
-  C1: "basalt dike" cuts shale
-  C2: vein cuts conglomerate
-
-  """
-
-const muddle = outcrop + "C3: granite cuts \"basalt dike\"\nI2: conglomerate encloses vein\n"
+import ./surveys { ash_tie, muddle, north, outcrop, sections, south, tied_boreholes }
 
 const small_conflict = """
   Conflict: these 2 observations can't all be true.
@@ -155,17 +146,6 @@ test "compare gives no ages while there's a conflict, even elsewhere" with scena
   })
 }
 
-const sections = """
-  # North quarry
-  N1: "north ash" overlies sandstone
-  N2: shale overlies "north ash"
-  # South cliff
-  S1: "south ash" overlies limestone
-  S2: coal overlies "south ash"
-  T1: "north ash" correlates "south ash"
-
-  """
-
 test "order carries across a tie, which is cited as it was written" with scenarios {
   stdout = """
     shale is younger than limestone.
@@ -302,22 +282,6 @@ test "ties alone never conflict, and each is counted" with scenarios {
     expect run_command("compare ash ash ash")
       == CommandResult { stdout: "ash is neither older nor younger than itself.\n" }
   })
-}
-
-// Each borehole is tied to the one before at bed 1, and again every `gap` beds.
-fn tied_boreholes(holes: Int, beds: Int, gap: Int = 1) -> Text {
-  var text = ""
-  for hole in 1..=holes {
-    for bed in 1..=beds {
-      name = "{hole}-{bed}"
-      if bed > 1 { text.add("S{name}: {name} overlies {hole}-{bed - 1}\n") }
-      if hole > 1 and (bed - 1) % gap == 0 {
-        text.add("T{name}: {name} correlates {hole - 1}-{bed}\n")
-      }
-    }
-  }
-
-  text
 }
 
 test "of two wrong ties among boreholes, the smaller conflict comes first" with scenarios {
@@ -604,25 +568,11 @@ test "withdrawing a line finds what deleting it would, however it was typed" (ro
   })
 }
 
-const north = """
-  # North quarry
-  N1: "north ash" overlies sandstone
-  N2: shale overlies "north ash"
-
-  """
-
-const south = """
-  # South cliff
-  S1: "south ash" overlies limestone
-  S2: coal overlies "south ash"
-
-  """
-
 fn with_outcrops(scene: fn()) {
   with_tool(() => {
     write_file("north.field", north)
     write_file("south.field", south)
-    write_file("ties.field", "T1: \"north ash\" correlates \"south ash\"\n")
+    write_file("ties.field", ash_tie)
     scene()
   })
 }
