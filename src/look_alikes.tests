@@ -1,4 +1,7 @@
 import unicode
+import server/scenarios { CommandResult, run_command, write_file }
+import ./field_file { expect_refusal, parse }
+import ./main { refusal, with_outcrops, with_tool }
 import ./mixups { Mention, Mixup }
 
 // The names in each row look alike, and no two rows do.
@@ -96,4 +99,56 @@ test "a ligature, a Roman numeral or a form of another width looks like what it 
     name = "bed{c}2"
     if unicode.nfkc(name) != name { expect are_alike(name, unicode.nfkc(name)) }
   }
+}
+
+test "two labels or two features that only look the same are refused" {
+  expect_refusal("\u{410}: y cuts x", :look_alike("\u{410}", "A", 1))
+  expect_refusal("B: \u{443} cuts x", :look_alike("\u{443}", "y", 1))
+  expect_refusal("B: y cuts 'x'", :look_alike("'x'", "x", 1))
+  expect_refusal("B: bed2\" cuts bed2", :look_alike("bed2", "bed2\"", 2))
+  expect parse("A: \u{410} cuts сланец") succeeds
+}
+
+test "a letter from another alphabet doesn't hide a conflict" with scenarios {
+  with_tool(() => {
+    write_file("mixed", "# Quarry\nA: a cuts b\n\nB: b cuts \u{430}\n")
+    expect run_command("check mixed")
+      == refusal("line 4: \"\u{430}\" looks like \"a\" on line 2, but has other characters")
+  })
+}
+
+test "a rarer quote, dash or ligature doesn't hide a conflict" with scenarios {
+  (first, second) = each(
+    ("\u{301d}tuff\u{301e}", "tuff"),
+    ("「凝灰岩」", "凝灰岩"),
+    ("\"\u{ab} tuf \u{bb}\"", "tuf"),
+    ("6\"-bed", "6''-bed"),
+    ("A\u{fe63}1", "A-1"),
+    ("l\u{153}ss", "loess"),
+    ("unit-\u{2161}", "unit-II"),
+  )
+
+  with_tool(() => {
+    write_file("mixed", "A: dike cuts {first}\nB: {second} cuts dike\n")
+    got = run_command("check mixed")
+    expect got.exit_code == 2 and got.stdout == ""
+  })
+}
+
+test "a look-alike in a tie is refused too" with scenarios {
+  with_tool(() => {
+    write_file("mixed", "T1: a correlates \u{430}\n")
+    expect run_command("check mixed")
+      == refusal("line 1: \"\u{430}\" looks like \"a\" on line 1, but has other characters")
+  })
+}
+
+test "a look-alike across files is refused, with both places" with scenarios {
+  with_outcrops(() => {
+    write_file("east.field", "\n\u{39d}1: till overlies shale\n")
+    expect run_command("check ties.field --also north.field --also east.field") == refusal(
+      "east.field: line 2: \"\u{39d}1\" looks like \"N1\" on line 2 of north.field, "
+        + "but has other characters"
+    )
+  })
 }

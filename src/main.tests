@@ -20,13 +20,29 @@ const remaining_conflict = """
 
   """
 
-fn with_tool(scene: fn()) {
+pub fn with_tool(scene: fn()) {
   scenarios.run(main, autostart: false, files: [("outcrop", outcrop), ("muddle", muddle)], scene)
 }
 
-fn refusal(message: Str) -> CommandResult {
+pub fn refusal(message: Str) -> CommandResult {
   CommandResult { exit_code: 2, stderr: "strata: {message}\n" }
 }
+
+pub fn with_outcrops(scene: fn()) {
+  with_tool(() => {
+    write_file("north.field", north)
+    write_file("south.field", south)
+    write_file("ties.field", ash_tie)
+    scene()
+  })
+}
+
+pub const two_cuts = """
+  Conflict: these 2 observations can't all be true.
+    A: a cuts b (crosscutting: b is older)
+    B: b cuts a (crosscutting: a is older)
+
+  """
 
 test "check says when there's no conflict" with scenarios {
   with_tool(() => {
@@ -346,169 +362,6 @@ test "boreholes that are tied at their ends only order the beds that a chain joi
   })
 }
 
-const two_cuts = """
-  Conflict: these 2 observations can't all be true.
-    A: a cuts b (crosscutting: b is older)
-    B: b cuts a (crosscutting: a is older)
-
-  """
-
-test "an invisible character doesn't hide a conflict" with scenarios {
-  with_tool(() => {
-    write_file("pasted", "A: a cuts b\u{200b}\nB: b cuts a\n")
-    expect run_command("check pasted") == CommandResult { exit_code: 1, stdout: two_cuts }
-    expect run_command("compare pasted a\u{200b} \u{feff}b -w B\u{2060}").stdout
-      == "Withdrawn: B\na is younger than b.\n  A: a cuts b (crosscutting: b is older)\n"
-  })
-}
-
-test "a name is found and cited in one spelling, however it was typed" with scenarios {
-  text = "\u{feff}I1: conglomerate encloses gre\u{300}s\r\n"
-    + "S1: \"red  shale\" overlies conglom\u{200b}erate\r\n"
-  stdout = """
-    red shale is younger than gr\u{e8}s.
-      I1: conglomerate encloses gr\u{e8}s (inclusion: gr\u{e8}s is older)
-      S1: red shale overlies conglomerate (superposition: conglomerate is older)
-
-    """
-
-  with_tool(() => {
-    write_file("pasted", text)
-    expect run_command("compare pasted 'red shale' gr\u{e8}s") == CommandResult { stdout }
-  })
-}
-
-test "a stray quote or a joined comment doesn't hide a conflict" with scenarios {
-  with_tool(() => {
-    for name in ["b\"", "\u{201c}b\u{201d}"] {
-      write_file("quoted", "A: a cuts {name}\nB: b cuts a\n")
-      expect run_command("check quoted") == refusal(
-        "line 1: a quote is out of place: use a pair of straight ones, around the whole name"
-      )
-    }
-
-    write_file("noted", "A: a cuts b#note\nB: b cuts a\n")
-    expect run_command("check noted") == refusal(
-      "line 1: put spaces around a # that starts a comment, "
-        + `or quotes around a word that has one, as in "bed #3" or "S#1:"`
-    )
-  })
-}
-
-test "a letter from another alphabet doesn't hide a conflict" with scenarios {
-  with_tool(() => {
-    write_file("mixed", "# Quarry\nA: a cuts b\n\nB: b cuts \u{430}\n")
-    expect run_command("check mixed")
-      == refusal("line 4: \"\u{430}\" looks like \"a\" on line 2, but has other characters")
-  })
-}
-
-test "a rarer quote, dash or ligature doesn't hide a conflict" with scenarios {
-  (first, second) = each(
-    ("\u{301d}tuff\u{301e}", "tuff"),
-    ("「凝灰岩」", "凝灰岩"),
-    ("\"\u{ab} tuf \u{bb}\"", "tuf"),
-    ("6\"-bed", "6''-bed"),
-    ("A\u{fe63}1", "A-1"),
-    ("l\u{153}ss", "loess"),
-    ("unit-\u{2161}", "unit-II"),
-  )
-
-  with_tool(() => {
-    write_file("mixed", "A: dike cuts {first}\nB: {second} cuts dike\n")
-    got = run_command("check mixed")
-    expect got.exit_code == 2 and got.stdout == ""
-  })
-}
-
-fn slip_refusal(line: Int, name: Str, earlier: Str, earlier_line: Int = 1) -> CommandResult {
-  refusal(
-    "line {line}: \"{name}\" differs from \"{earlier}\" on line {earlier_line} only in case or "
-      + "final punctuation: spell them the same, or rename one if they're two features"
-  )
-}
-
-test "a capital letter or a full stop doesn't hide a conflict" with scenarios {
-  with_tool(() => {
-    write_file("capital", "S1: Shale overlies sandstone\nS2: sandstone overlies shale\n")
-    expect run_command("check capital") == slip_refusal(2, "shale", "Shale")
-    write_file("stop", "S1: shale overlies chalk.\nS2: chalk overlies shale\n")
-    expect run_command("compare stop chalk shale") == slip_refusal(2, "chalk", "chalk.")
-    write_file("russian", "S1: Туф overlies глина\nS2: глина overlies туф\n")
-    expect run_command("check russian") == slip_refusal(2, "туф", "Туф")
-    write_file("accent", "S1: Île overlies marl\n\nS2: marl overlies île\n")
-    expect run_command("check accent") == slip_refusal(3, "île", "Île")
-  })
-}
-
-test "a tie's label and names follow the same rules as a contact's" with scenarios {
-  with_tool(() => {
-    write_file("slip", "S1: ash overlies marl\nT1: Ash correlates tuff\n")
-    expect run_command("check slip") == slip_refusal(2, "Ash", "ash")
-    write_file("mixed", "T1: a correlates \u{430}\n")
-    expect run_command("check mixed")
-      == refusal("line 1: \"\u{430}\" looks like \"a\" on line 1, but has other characters")
-    write_file("twice", outcrop + "S1: chalk correlates shale")
-    expect run_command("check twice")
-      == refusal("line 5: the label \"S1\" is already in use on line 2")
-  })
-}
-
-test "a slip counts even in an observation that's withdrawn" with scenarios {
-  text = "S1: \"ash 3\" overlies marl\nS2: marl overlies \"ASH 3;\"\n"
-  with_tool(() => {
-    write_file("both", text)
-    expect run_command("check both -w S2") == slip_refusal(2, "ASH 3;", "ash 3")
-    write_file("revised", text + "withdraw S2\n")
-    expect run_command("check revised") == slip_refusal(2, "ASH 3;", "ash 3")
-  })
-}
-
-test "case tells labels apart, and beds in a run of one or two letters" with scenarios {
-  text = "S1: \"bed 2A\" overlies \"bed 2a\"\nS2: Tr overlies TR\ns1: \"bed 2a\" overlies Tr\n"
-  stdout = """
-    TR is older than bed 2A.
-      S2: Tr overlies TR (superposition: TR is older)
-      s1: bed 2a overlies Tr (superposition: Tr is older)
-      S1: bed 2A overlies bed 2a (superposition: bed 2a is older)
-
-    """
-
-  with_tool(() => {
-    write_file("short", text)
-    expect run_command("compare short TR 'bed 2A'") == CommandResult { stdout }
-  })
-}
-
-test "a name keeps its capitals and its full stops, and is asked for with them" with scenarios {
-  stdout = """
-    1.2 is younger than 12.
-      S2: Morrison Fm. overlies 12 (superposition: 12 is older)
-      S1: 1.2 overlies Morrison Fm. (superposition: Morrison Fm. is older)
-
-    """
-
-  with_tool(() => {
-    write_file("stops", "S1: 1.2 overlies \"Morrison Fm.\"\nS2: \"Morrison Fm.\" overlies 12\n")
-    expect run_command("compare stops 1.2 12") == CommandResult { stdout }
-    expect run_command("compare stops 'Morrison Fm' 12")
-      == refusal("no observation names the feature \"Morrison Fm\"")
-    expect run_command("compare outcrop Shale vein")
-      == refusal("no observation names the feature \"Shale\"")
-  })
-}
-
-test "in files that were joined, a label is the one that the user sees" with scenarios {
-  with_tool(() => {
-    write_file("twice", "\u{feff}A: a cuts b\n\u{feff}A: b cuts a\n")
-    expect run_command("check twice")
-      == refusal("line 2: the label \"A\" is already in use on line 1")
-    write_file("joined", "\u{feff}A: a cuts b\n\u{feff}B: b cuts a\n")
-    expect run_command("check joined -w B")
-      == CommandResult { stdout: "Withdrawn: B\nNo conflict in 1 observation.\n" }
-  })
-}
-
 test "--withdraw takes one whole label, wherever it's given" with scenarios {
   with_tool(() => {
     write_file("similar", "A: x cuts y\nB: x cuts y\na,b: x cuts y\nA,B: y cuts x\n")
@@ -565,15 +418,6 @@ test "withdrawing a line finds what deleting it would, however it was typed" (ro
     expect got.exit_code == wanted.exit_code and finding[0] == wanted.stdout.lines()[0]
     expect finding.size == wanted.stdout.lines().size
     for cited in finding[1..] { expect plain.lines().has(cited.cut('(').0.trim()) }
-  })
-}
-
-fn with_outcrops(scene: fn()) {
-  with_tool(() => {
-    write_file("north.field", north)
-    write_file("south.field", south)
-    write_file("ties.field", ash_tie)
-    scene()
   })
 }
 
@@ -687,6 +531,17 @@ test "a refusal gives the file as it was typed, and the line within it" with sce
   })
 }
 
+test "a repeated label is refused in a tie, and in files that were joined" with scenarios {
+  with_tool(() => {
+    write_file("twice", outcrop + "S1: chalk correlates shale")
+    expect run_command("check twice")
+      == refusal("line 5: the label \"S1\" is already in use on line 2")
+    write_file("twice", "\u{feff}A: a cuts b\n\u{feff}A: b cuts a\n")
+    expect run_command("check twice")
+      == refusal("line 2: the label \"A\" is already in use on line 1")
+  })
+}
+
 test "two files can't share a label" with scenarios {
   with_outcrops(() => {
     expect run_command("check outcrop --also north.field --also south.field -w S1")
@@ -754,41 +609,6 @@ test "both places of a repeated label are its first two, in any files" (files: L
     } else {
       expect not got.stderr.contains("in use")
     }
-  })
-}
-
-test "a slip or a look-alike across files is refused, with both places" with scenarios {
-  with_outcrops(() => {
-    line = "check ties.field --also north.field --also east.field"
-    write_file("east.field", "E1: sandstone overlies Shale\n")
-    expect run_command(line) == refusal(
-      `east.field: line 1: "Shale" differs from "shale" on line 3 of north.field only in case or `
-        + "final punctuation: spell them the same, or rename one if they're two features"
-    )
-
-    write_file("east.field", "\n\u{39d}1: till overlies shale\n")
-    expect run_command(line) == refusal(
-      "east.field: line 2: \"\u{39d}1\" looks like \"N1\" on line 2 of north.field, "
-        + "but has other characters"
-    )
-  })
-}
-
-test "a look-alike is refused ahead of an earlier slip" with scenarios {
-  with_tool(() => {
-    write_file("north.field", "N1: Shale overlies coal\nN2: marl overlies shale\n")
-    write_file("south.field", "# South cliff\nS1: c\u{43e}al overlies limestone\n")
-    expect run_command("check north.field --also south.field") == refusal(
-      "south.field: line 2: \"c\u{43e}al\" looks like \"coal\" on line 1 of north.field, "
-        + "but has other characters"
-    )
-  })
-}
-
-test "a slip is refused ahead of an earlier withdrawal of an unknown label" with scenarios {
-  with_tool(() => {
-    write_file("site", "withdraw X9\nS1: shale overlies chalk\n\nS2: marl overlies Chalk,\n")
-    expect run_command("check site") == slip_refusal(4, "Chalk,", "chalk", earlier_line: 2)
   })
 }
 
