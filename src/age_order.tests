@@ -23,7 +23,7 @@ fn conflict_in(book: Notebook) -> Text? {
   none
 }
 
-fn outcrop() -> Notebook {
+pub fn outcrop() -> Notebook {
   notebook_of([
     ("I1", "conglomerate", :encloses, "granite"),
     ("S1", "shale", :overlies, "conglomerate"),
@@ -64,7 +64,7 @@ test "a conflict remains while a second observation says the same thing" {
   expect conflict_in(book) == "S2 S3"
 }
 
-fn ask(book: Notebook, first: Str, second: Str) -> Text {
+pub fn ask(book: Notebook, first: Str, second: Str) -> Text {
   match AgeOrder(book).compare(first, second) {
     :older(cited) => "older by {labels(cited)}"
     :younger(cited) => "younger by {labels(cited)}"
@@ -89,12 +89,6 @@ test "a direct observation is cited in place of a longer proof" {
 test "two features that are only younger than the same rock are undetermined" {
   expect ask(outcrop(), "vein", "dike") == "undetermined"
   expect ask(outcrop(), "shale", "vein") == "undetermined"
-}
-
-test "a withdrawn observation proves nothing, but its features are still known" {
-  var book = outcrop()
-  book.withdraw("C1")
-  expect ask(book, "granite", "dike") == "undetermined"
 }
 
 test "a misspelled feature is refused, and isn't called undetermined" {

@@ -27,10 +27,6 @@ test "a file from Windows reads the same" {
   expect parse("\u{feff}" + sample.replace("\n", "\r\n")) == parse(sample)
 }
 
-test "a withdrawal can come before its observation" {
-  expect parse("withdraw A\nA: x cuts y").standing().is_empty()
-}
-
 pub fn expect_refusal(line: Str, problem: Problem) {
   expect parse("A: x cuts y\n{line}\nZ: y cuts z") fails bad
     and bad == BadLine { number: 2, problem }
@@ -51,8 +47,6 @@ test "a line that could be misread is refused, with its number" {
   expect_refusal("B: shale overlies bed #3", :joined_hash)
   expect_refusal("# a note\rB: shale overlies chalk", :control_character)
   expect_refusal("B: shale overlies \u{1b}[2J", :control_character)
-  expect_refusal("A: x cuts y", :label_in_use(RepeatedLabel { label: "A", earlier_line: 1 }))
-  expect_refusal("withdraw B", :unknown_label(UnknownLabel { label: "B" }))
 }
 
 test "a quote or a comment that's stuck to a word doesn't become part of it" {

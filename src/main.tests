@@ -1,16 +1,15 @@
 // These tests run the real main on a simulated machine.
 import server/scenarios { CommandResult, read_file, run_command, write_file }
-import ./observation { Relation }
 import ./surveys { ash_tie, muddle, north, outcrop, sections, south, tied_boreholes }
 
-const small_conflict = """
+pub const small_conflict = """
   Conflict: these 2 observations can't all be true.
     C2: vein cuts conglomerate (crosscutting: conglomerate is older)
     I2: conglomerate encloses vein (inclusion: vein is older)
 
   """
 
-const remaining_conflict = """
+pub const remaining_conflict = """
   Withdrawn: I2
   Conflict: these 4 observations can't all be true.
     I1: conglomerate encloses granite (inclusion: granite is older)
@@ -65,14 +64,6 @@ test "check reports the smallest conflict that remains, and leaves the file alon
   })
 }
 
-test "a withdrawal can be kept in the file" with scenarios {
-  with_tool(() => {
-    write_file("revised", muddle + "withdraw I2\n")
-    expect run_command("check revised")
-      == CommandResult { exit_code: 1, stdout: remaining_conflict }
-  })
-}
-
 test "a conflict of one observation" with scenarios {
   with_tool(() => {
     write_file("slip", "A: x cuts x")
@@ -94,15 +85,6 @@ test "a conflict of one comes before a conflict of two" with scenarios {
   })
 }
 
-test "a label that's withdrawn in the file and by an option is listed once" with scenarios {
-  with_tool(() => {
-    write_file("site", "C1: dike cuts shale\nS1: shale overlies chalk\nwithdraw C1\n")
-    expect run_command("compare site dike chalk -w C1") == CommandResult {
-      stdout: "Withdrawn: C1\nUndetermined: the observations don't put dike and chalk in order.\n",
-    }
-  })
-}
-
 test "bad input gets a message and no result" with scenarios {
   with_tool(() => {
     expect run_command("check nowhere") == refusal("\"nowhere\": no such file or folder")
@@ -110,9 +92,6 @@ test "bad input gets a message and no result" with scenarios {
     write_file("bad", outcrop + "S2: chalk above shale")
     expect run_command("check bad")
       == refusal("line 5: \"above\" isn't one of overlies, cuts, encloses, correlates")
-    write_file("twice", outcrop + "S1: chalk overlies shale")
-    expect run_command("check twice")
-      == refusal("line 5: the label \"S1\" is already in use on line 2")
     expect run_command("").exit_code == 2
   })
 }
@@ -359,298 +338,5 @@ test "boreholes that are tied at their ends only order the beds that a chain joi
     expect run_command("compare row 3-4 2-2") == CommandResult {
       stdout: "Undetermined: the observations don't put 3-4 and 2-2 in order.\n",
     }
-  })
-}
-
-test "--withdraw takes one whole label, wherever it's given" with scenarios {
-  with_tool(() => {
-    write_file("similar", "A: x cuts y\nB: x cuts y\na,b: x cuts y\nA,B: y cuts x\n")
-    for line in ["check similar -w A,B", "-w A,B check similar", "check --withdraw=A,B similar"] {
-      expect run_command(line)
-        == CommandResult { stdout: "Withdrawn: A,B\nNo conflict in 3 observations.\n" }
-    }
-
-    expect run_command("-w A check -w B similar -w a,b")
-      == CommandResult { stdout: "Withdrawn: A, B, a,b\nNo conflict in 1 observation.\n" }
-  })
-}
-
-type Rock = chalk | flint | shale | tuff
-type Fate = kept | withdrawn_in_file | withdrawn_by_option
-type Row { subject: Rock, relation: Relation, object: Rock, fate: Fate, disguise: Disguise }
-type Rows = List<Row> where it.size <= 12
-
-table Disguise | before: Str | after: Str {
-  bare         | ""          | ""
-  quoted       | "\" "       | "\""
-  invisible    | "\u{feff}"  | "\u{200b}"
-  spaced       | "\t"        | "\u{a0}"
-}
-
-fn Disguise.of(self, words: [Str]) -> Text {
-  words.map(word => "{@before}{word}{@after}").join(" ")
-}
-
-test "withdrawing a line finds what deleting it would, however it was typed" (rows: Rows)
-    with scenarios {
-  // This names the two features that are asked about, and doesn't put them in order.
-  base = "T1: till overlies chalk\nT2: till overlies flint\n"
-  var typed: Text = base, plain: Text = base, options = ""
-  for at, row in rows {
-    heading = "L{at}:"
-    words = [heading[..], row.subject.name, row.relation.name, row.object.name]
-    typed.add("{row.disguise.of(words)}  # withdraw T1\n")
-    match row.fate {
-      :kept => plain.add("{words.join(" ")}\n")
-      :withdrawn_in_file => typed = "{row.disguise.of(["withdraw", "L{at}"])}\n{typed}"
-      :withdrawn_by_option => options.add(" -w L{at}")
-    }
-  }
-
-  with_tool(() => {
-    write_file("typed", typed)
-    write_file("plain", plain)
-    got = run_command("compare typed chalk flint{options}")
-    wanted = run_command("compare plain chalk flint")
-    finding = got.stdout.lines().filter(line => not line.starts_with("Withdrawn: "))
-
-    // The two may cite different conflicts of the same size.
-    expect got.exit_code == wanted.exit_code and finding[0] == wanted.stdout.lines()[0]
-    expect finding.size == wanted.stdout.lines().size
-    for cited in finding[1..] { expect plain.lines().has(cited.cut('(').0.trim()) }
-  })
-}
-
-test "a proof runs through the files that are named, and no others" with scenarios {
-  stdout = """
-    shale is younger than limestone.
-      S1: south ash overlies limestone (superposition: limestone is older)
-      T1: north ash correlates south ash (correlation: same age)
-      N2: shale overlies north ash (superposition: north ash is older)
-
-    """
-
-  with_outcrops(() => {
-    question = "compare north.field shale limestone --also south.field"
-    expect run_command("{question} --also ties.field") == CommandResult { stdout }
-    expect run_command(question) == CommandResult {
-      stdout: "Undetermined: the observations don't put shale and limestone in order.\n",
-    }
-  })
-}
-
-test "every file's observations are counted, wherever --also is given" with scenarios {
-  line = each(
-    "check --also south.field north.field --also empty.field --also ties.field",
-    "--also south.field --also=ties.field check empty.field --also north.field",
-  )
-
-  empty = each("# East gully, not yet logged\n", "")
-  with_outcrops(() => {
-    write_file("empty.field", empty)
-    expect run_command(line) == CommandResult { stdout: "No conflict in 5 observations.\n" }
-  })
-}
-
-test "a conflict starts with the tie from the earliest file" with scenarios {
-  stdout = """
-    Conflict: these 4 observations can't all be true.
-      T2: coal correlates sandstone (correlation: same age)
-      N1: north ash overlies sandstone (superposition: sandstone is older)
-      T1: north ash correlates south ash (correlation: same age)
-      S2: coal overlies south ash (superposition: south ash is older)
-
-    """
-
-  line = each(
-    "check north.field --also guess.field --also south.field --also ties.field",
-    "--also ties.field check guess.field --also south.field --also north.field",
-  )
-
-  with_outcrops(() => {
-    write_file("guess.field", "T2: coal correlates sandstone\n")
-    expect run_command(line) == CommandResult { exit_code: 1, stdout }
-  })
-}
-
-test "a withdrawal reaches any file, and the command line's are listed last" with scenarios {
-  quarry = "withdraw I1\nS1: shale overlies sandstone\nS2: sandstone overlies shale\n"
-  road = "C1: dike cuts shale\nC2: dike cuts sandstone\nI1: sandstone encloses dike\nwithdraw S2\n"
-  stdout = """
-    Withdrawn: I1, S2, C2
-    dike is younger than sandstone.
-      S1: shale overlies sandstone (superposition: sandstone is older)
-      C1: dike cuts shale (crosscutting: shale is older)
-
-    """
-
-  with_tool(() => {
-    write_file("quarry.field", quarry)
-    write_file("road.field", road)
-    expect run_command("compare quarry.field dike sandstone --withdraw C2 --also road.field")
-      == CommandResult { stdout }
-  })
-}
-
-test "a comment that ends one file doesn't swallow the next file's first line" with scenarios {
-  with_tool(() => {
-    write_file("first", "A: a cuts b  # no line ending")
-    write_file("second", "\u{feff}B: b cuts a\r\n")
-    expect run_command("check first --also second")
-      == CommandResult { exit_code: 1, stdout: two_cuts }
-  })
-}
-
-test "there's no answer unless every file was read" with scenarios {
-  line = each(
-    "compare north.field shale sandstone --also lost.field",
-    "check lost.field --also north.field",
-    "check muddle --also lost.field --also ties.field --also gone.field",
-    "check bad --also lost.field",
-  )
-
-  with_outcrops(() => {
-    write_file("bad", "shale")
-    expect run_command(line) == refusal("\"lost.field\": no such file or folder")
-  })
-}
-
-test "a refusal gives the file as it was typed, and the line within it" with scenarios {
-  with_outcrops(() => {
-    write_file("north.field", north + "withdraw X9\n")
-    expect run_command("check north.field --also south.field")
-      == refusal("north.field: line 4: no observation has the label \"X9\"")
-    for name in ["south.field", "./south.field", "south cliff.field"] {
-      write_file(name.trim_prefix("./"), "# South cliff\nS1: \"south ash overlies limestone\n")
-      expect run_command("check ties.field --also '{name}'")
-        == refusal("{name}: line 2: a quote isn't closed")
-    }
-
-    expect run_command("check ties.field --also outcrop -w X9")
-      == refusal("no observation has the label \"X9\"")
-  })
-}
-
-test "a repeated label is refused in a tie, and in files that were joined" with scenarios {
-  with_tool(() => {
-    write_file("twice", outcrop + "S1: chalk correlates shale")
-    expect run_command("check twice")
-      == refusal("line 5: the label \"S1\" is already in use on line 2")
-    write_file("twice", "\u{feff}A: a cuts b\n\u{feff}A: b cuts a\n")
-    expect run_command("check twice")
-      == refusal("line 2: the label \"A\" is already in use on line 1")
-  })
-}
-
-test "two files can't share a label" with scenarios {
-  with_outcrops(() => {
-    expect run_command("check outcrop --also north.field --also south.field -w S1")
-      == refusal("south.field: line 2: the label \"S1\" is already in use on line 2 of outcrop")
-    expect run_command("check north.field --also north.field")
-      == refusal("north.field: line 2: the label \"N1\" is already in use on line 2 of north.field")
-  })
-}
-
-test "a repeated label is refused with the line of its first observation too" with scenarios {
-  quarry = "# North quarry\nS1: shale overlies sandstone\n"
-  with_tool(() => {
-    write_file("north.field", quarry)
-    write_file("south.field", "# South cliff\n\nS1: coal overlies limestone\n")
-    expect run_command("check north.field --also south.field")
-      == refusal(`south.field: line 3: the label "S1" is already in use on line 2 of north.field`)
-
-    write_file("south.field", "C1: dike cuts shale\nC2: dike cuts sandstone\nC1: vein cuts dike\n")
-    expect run_command("check north.field --also south.field")
-      == refusal(`south.field: line 3: the label "C1" is already in use on line 1 of south.field`)
-
-    write_file("north.field", quarry + "withdraw C1\n")
-    write_file("east.field", "# East gully\n\nE1: marl overlies shale\nC1: dike cuts marl\n")
-    write_file("west.field", "C1: vein cuts shale\nC1: vein cuts marl\n")
-    expect run_command("compare north.field shale sandstone --also east.field --also west.field")
-      == refusal(`west.field: line 1: the label "C1" is already in use on line 4 of east.field`)
-
-    write_file("north.field", quarry + "C1: dike cuts shale\nS1: marl overlies shale\n")
-    expect run_command("check north.field")
-      == refusal(`line 4: the label "S1" is already in use on line 2`)
-  })
-}
-
-// The features are named as the labels are, so that a line can mention a label without having it.
-type LabelLine = labeled(Rock) | withdraws(Rock) | comment
-type LabelFiles = List<List<LabelLine>> where 2 <= it.size <= 4
-
-test "both places of a repeated label are its first two, in any files" (files: LabelFiles)
-    with scenarios {
-  var texts = List<Text>(), first_places = Map<Text, Text>(), wanted: Text? = none
-  for file, lines in files {
-    texts.push("")
-    for at, line in lines {
-      texts[file].add(match line {
-        :labeled(rock) => "{rock.name}: chalk overlies flint\n"
-        :withdraws(rock) => "withdraw {rock.name}\n"
-        :comment => "# chalk: a note\n"
-      })
-
-      :labeled(rock) = line else continue
-      if wanted is none and first_places.get(rock.name) is some(first) {
-        wanted = "f{file}: line {at + 1}: the label \"{rock.name}\" is already in use on {first}"
-      }
-
-      first_places[rock.name] = "line {at + 1} of f{file}"
-    }
-  }
-
-  with_tool(() => {
-    names = List.filled_by(texts.size, at => "f{at}")
-    for at, text in texts { write_file(names[at], text) }
-    got = run_command("check {names.join(" --also ")}")
-    if wanted is some(message) {
-      expect got == refusal(message)
-    } else {
-      expect not got.stderr.contains("in use")
-    }
-  })
-}
-
-// What follows a line: more of its file, or else the file's end, with or without a line ending.
-type Seam = same_file | new_file | new_file_unended | empty_file_between
-
-type Entry = states(Rock, Relation, Rock) | withdraws(u8) | comment | unreadable
-type Entries = List<(Entry, Seam)> where 1 <= it.size <= 10
-
-test "several files give what one would, but for where a bad line is" (entries: Entries)
-    with scenarios {
-  has_faults = each(false, true)
-  var joined = "", texts: List<Text> = ["", ""], places = List<Text>(), number = 0
-  for at, (entry, seam) in entries {
-    line: Text = match entry {
-      :states(subject, relation, object) => "L{at}: {subject.name} {relation.name} {object.name}"
-      :withdraws(other) if has_faults or entries[Int(other) % entries.size].0 is :states(_, _, _) =>
-        "withdraw L{Int(other) % entries.size}"
-      :unreadable if has_faults => "shale"
-      else => "# a note"
-    }
-
-    number += 1
-    places.push("f{texts.size - 1}: line {number}:")
-    joined.add("{line}\n")
-    texts[texts.size - 1].add(if seam is :new_file_unended { line } else { "{line}\n" })
-    if seam is :empty_file_between { texts.push("") }
-    if seam is not :same_file {
-      texts.push("")
-      number = 0
-    }
-  }
-
-  with_tool(() => {
-    write_file("joined", joined)
-    var wanted = run_command("check joined")
-    for at, place in places {
-      wanted.stderr = wanted.stderr.replace("strata: line {at + 1}:", "strata: {place}")
-    }
-
-    names = List.filled_by(texts.size, at => "f{at}")
-    for at, text in texts { write_file(names[at], text) }
-    expect run_command("check {names.join(" --also ")}") == wanted
   })
 }

@@ -46,3 +46,6 @@ pub fn tied_boreholes(holes: Int, beds: Int, gap: Int = 1) -> Text {
 
   text
 }
+
+// Features for generated files. There are few, so that lines often name the same one.
+pub type Rock = chalk | flint | shale | tuff
