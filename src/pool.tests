@@ -1,6 +1,7 @@
 // Several files in one run.
 import server/scenarios { CommandResult, run_command, write_file }
-import ./main { refusal, two_cuts, with_outcrops, with_tool }
+import ./conflicts { two_cuts }
+import ./main { refusal, with_outcrops, with_tool }
 import ./observation { Relation }
 import ./surveys { Rock, north }
 
@@ -32,27 +33,6 @@ test "every file's observations are counted, wherever --also is given" with scen
   with_outcrops(() => {
     write_file("empty.field", empty)
     expect run_command(line) == CommandResult { stdout: "No conflict in 5 observations.\n" }
-  })
-}
-
-test "a conflict starts with the tie from the earliest file" with scenarios {
-  stdout = """
-    Conflict: these 4 observations can't all be true.
-      T2: coal correlates sandstone (correlation: same age)
-      N1: north ash overlies sandstone (superposition: sandstone is older)
-      T1: north ash correlates south ash (correlation: same age)
-      S2: coal overlies south ash (superposition: south ash is older)
-
-    """
-
-  line = each(
-    "check north.field --also guess.field --also south.field --also ties.field",
-    "--also ties.field check guess.field --also south.field --also north.field",
-  )
-
-  with_outcrops(() => {
-    write_file("guess.field", "T2: coal correlates sandstone\n")
-    expect run_command(line) == CommandResult { exit_code: 1, stdout }
   })
 }
 

@@ -1,6 +1,7 @@
 import server/scenarios { CommandResult, run_command, write_file }
+import ./conflicts { two_cuts }
 import ./field_file { BadLine, parse, sample }
-import ./main { two_cuts, with_tool }
+import ./main { with_tool }
 
 test tidy {
   ""                          => ""

@@ -1,8 +1,9 @@
 // An observation counts until it's withdrawn, by a call, a line or an option.
 import server/scenarios { CommandResult, run_command, write_file }
-import ./age_order { ask }
+import ./age_order { ask, outcrop_book }
+import ./conflicts { remaining_conflict }
 import ./field_file { expect_refusal, parse }
-import ./main { remaining_conflict, with_tool }
+import ./main { with_tool }
 import ./notebook { LabelInUse, UnknownLabel, standing_labels, two_observations }
 import ./observation { Observation, Relation }
 import ./surveys { Rock, muddle }
@@ -24,7 +25,7 @@ test "an unknown label can't be withdrawn" {
 }
 
 test "a withdrawn observation proves nothing, but its features are still known" {
-  var book = age_order.outcrop()
+  var book = outcrop_book()
   book.withdraw("C1")
   expect ask(book, "granite", "dike") == "undetermined"
 }
