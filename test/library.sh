@@ -1,11 +1,9 @@
 #!/bin/sh
 # Adds the library to another project, and calls it from there as README.md says to.
 set -e
+. "$(dirname "$0")/helpers.sh"
 
-library=$(cd "$(dirname "$0")/.." && pwd)
-stet new survey tool empty > /dev/null
-cd survey
-stet add "$library" geo/strata
+enter_new_caller survey
 
 cat > src/main.stet <<'END'
 import geo/strata { AgeOrder, Notebook, Observation }

@@ -1,17 +1,14 @@
 #!/bin/sh
-# One mistake in a large survey has to be found within ten seconds. That's counted in the processor's
-# time, so that a busy machine doesn't fail the test.
+# One mistake in a large survey has to be found within ten seconds.
 set -e
-
-here=$(cd "$(dirname "$0")" && pwd)
+. "$(dirname "$0")/helpers.sh"
 
 # Takes the settings for survey.awk, and expects a conflict that has the mistake in it.
 check() {
   settings="$*"
-  for setting; do shift; set -- "$@" -v "$setting"; done
-  awk "$@" -f "$here/survey.awk" > survey
+  survey "$@" > survey
   code=0
-  (ulimit -t 10; exec "$PROGRAM" check survey > out) || code=$?
+  within 10 "$PROGRAM" check survey > out || code=$?
   [ "$code" = 1 ] && grep -q '^  X1:' out || fail "no conflict with X1 in time (exit code $code)"
 }
 
@@ -40,8 +37,8 @@ for shape in "30000 5 1" "6000 25 3" "1500 100 10" "3 50000 2"; do
   for tied_to in previous first any; do
     for relation in overlies correlates; do
       seed=$((seed + 1))
-      drawn=$(awk -v seed=$seed -v holes="$1" -v beds="$2" -v gap="$3" -v relation=$relation '
-        function between(low, high) { return low + int(rand() * (high - low + 1)) }
+      drawn=$(awk -v seed=$seed -v holes="$1" -v beds="$2" -v gap="$3" -v relation=$relation \
+        "$awk_between"'
         BEGIN {
           srand(seed)
           split("forward reversed shuffled", orders)

@@ -1,13 +1,10 @@
 #!/bin/sh
 # A batch of questions of the library, about nearby beds in a large survey, has to be answered within
-# ten seconds. That's counted in the processor's time, so that a busy machine doesn't fail the test.
+# ten seconds.
 set -e
+. "$(dirname "$0")/helpers.sh"
 
-library=$(cd "$(dirname "$0")/.." && pwd)
-stet new asker tool empty > /dev/null
-cd asker
-echo "  may read survey, wanted" >> package.stet
-stet add "$library" geo/strata
+enter_new_caller asker "survey, wanted"
 
 cat > src/main.stet <<'END'
 import io
@@ -36,11 +33,11 @@ stet build src/main.stet -o asker
 # Takes a name for the batch. Each line of the input has two features and the right answer.
 ask() {
   cat > wanted
-  (ulimit -t 10; exec ./asker > got) || { echo "$1: not answered in time"; exit 1; }
+  within 10 ./asker > got || { echo "$1: not answered in time"; exit 1; }
   [ -s wanted ] && cmp wanted got || { echo "$1: wrong answers"; exit 1; }
 }
 
-awk -v holes=100 -v beds=1000 -v gap=10 -f "$library/test/survey.awk" > survey
+survey holes=100 beds=1000 gap=10 > survey
 
 awk 'BEGIN {
   for (h = 1; h <= 100; h++) for (b = 1; b <= 995; b++) {
@@ -67,10 +64,8 @@ seed=0
 for order in forward reversed shuffled; do
   for gap in 1 10 40; do
     seed=$((seed + 1))
-    awk -v seed=$seed -v holes=100 -v beds=1000 -v gap=$gap -v order=$order \
-      -f "$library/test/survey.awk" > survey
-    awk -v seed=$seed -v gap=$gap '
-      function between(low, high) { return low + int(rand() * (high - low + 1)) }
+    survey seed=$seed holes=100 beds=1000 gap=$gap order=$order > survey
+    awk -v seed=$seed -v gap=$gap "$awk_between"'
       BEGIN {
         srand(seed)
         for (question = 0; question < 20000; question++) {

@@ -1,6 +1,7 @@
 #!/bin/sh
 # Runs the built program, $PROGRAM, on large files and on real streams. It starts in an empty folder.
 set -e
+. "$(dirname "$0")/helpers.sh"
 
 # Takes an exit code, the first line of output, the number of lines, and then the arguments.
 expect() {
@@ -37,8 +38,9 @@ expect 0 'Withdrawn: X2, S9' 199993 compare partaaa bed10 bed0 -w X2 -w S9 $othe
 expect 2 'strata: ./column: line 1: the label "S0" is already in use on line 1 of partaaa' 1 \
   check partaaa $others --also ./column
 
-# Two boreholes that are correlated all the way, and logged from the top down. One mistake puts the
-# basement on the soil. This takes under a second, unless every bed starts a search of its own.
+# Two sections with no ties, logged from the top down, in which each bed lies on both of those below.
+# One mistake puts the basement on the soil. This takes under a second, unless every bed starts a
+# search of its own.
 awk 'BEGIN {
   for (i = 30000; i > 0; i--) {
     print "S" ++n ": north" i " overlies north" i - 1 "\nS" ++n ": north" i " overlies south" i - 1
@@ -46,30 +48,19 @@ awk 'BEGIN {
   }
   print "T1: soil overlies north30000\nT2: soil overlies south30000"
   print "B1: north0 overlies basement\nB2: south0 overlies basement\nX1: basement overlies soil"
-}' > boreholes
-started=$(date +%s)
-expect 1 "Conflict: these 30003 observations can't all be true." 30004 check boreholes
-[ $(($(date +%s) - started)) -lt 15 ] || { echo "one mistake took too long to find"; exit 1; }
+}' > interfingering
+within 15 expect 1 "Conflict: these 30003 observations can't all be true." 30004 check interfingering
 
-# A hundred boreholes of 1,000 beds, each tied to the next at every tenth bed. X1 is a wrong tie
-# from the bottom of the first to the top of the last, and X2 one that's out by ten beds.
-awk 'BEGIN {
-  for (hole = 0; hole < 100; hole++) for (i = 0; i < 1000; i++) {
-    if (i > 0) print "S" ++n ": " hole "-" i " overlies " hole "-" i - 1
-    if (hole > 0 && i % 10 == 0) print "T" ++n ": " hole - 1 "-" i " correlates " hole "-" i
-  }
-  print "X1: 0-0 correlates 99-990\nX2: 50-500 correlates 51-510"
-}' > tied
-started=$(date +%s)
-sed '/^X/d' tied > right
-expect 0 'No conflict in 109,800 observations.' 1 check right
-expect 0 '0-0 is older than 99-999.' 1099 compare right 0-0 99-999
-expect 0 '99-500 is the same age as 0-500.' 100 compare right 99-500 0-500
-sed '/^X2/d' tied > far
-expect 1 "Conflict: these 1090 observations can't all be true." 1091 check far
-sed '/^X1/d' tied > near
-expect 1 "Conflict: these 12 observations can't all be true." 13 check near
-[ $(($(date +%s) - started)) -lt 15 ] || { echo "tied boreholes took too long"; exit 1; }
+# A hundred boreholes of 1,000 beds, each tied to the next at every tenth bed. One wrong tie runs from
+# the bottom of the first to the top of the last, and another is out by ten beds.
+survey holes=100 beds=1000 gap=10 > right
+within 3 expect 0 'No conflict in 109,800 observations.' 1 check right
+within 3 expect 0 '1-1 is older than 100-1000.' 1099 compare right 1-1 100-1000
+within 3 expect 0 '100-501 is the same age as 1-501.' 100 compare right 100-501 1-501
+echo 'X1: 1-1 correlates 100-991' | cat right - > far
+within 3 expect 1 "Conflict: these 1090 observations can't all be true." 1091 check far
+echo 'X1: 51-501 correlates 52-511' | cat right - > near
+within 3 expect 1 "Conflict: these 12 observations can't all be true." 13 check near
 
 # One ash in 200,000 places. Where there's no conflict, no search may wander along its ties.
 sed 's/overlies/correlates/' column > ash
