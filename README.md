@@ -1,12 +1,54 @@
 # Stratigraphic order reasoner
 
-A Stet library that works out which rocks are older from labeled field observations, and cites the
-ones that prove it. If they can't all be true, it gives a smallest set to recheck. A small command,
-`strata`, asks these questions of one or more field files.
+This program works out which rocks are older from what a geologist saw in the field, without any
+dates. You give it labeled observations, such as that one layer lies on another, and it says which
+of two features is the older and cites the observations that prove it. If they can't all be true, it
+gives a smallest set to recheck. It's a library in the language Stet, with a small command, `strata`.
 
-## The command
+## A first run
 
-Build it with `stet build -o tmp/strata`.
+Write your observations in a *field file*, one on each line, with a label in front. This one is
+examples/quarry.field:
+
+    # Quarry, east face
+    S1: shale overlies sandstone
+    I1: sandstone encloses pebble
+    C1: "basalt dike" cuts shale
+    C2: vein cuts sandstone
+
+A layer is younger than the one that it overlies, a rock is younger than a fragment that it encloses,
+and a dike or a vein is younger than what it cuts. In this folder, build the command with
+`stet build -o tmp/strata`. Then `compare` says which of two features is the older, and why:
+
+    $ tmp/strata compare examples/quarry.field pebble "basalt dike"
+    pebble is older than basalt dike.
+      I1: sandstone encloses pebble (inclusion: pebble is older)
+      S1: shale overlies sandstone (superposition: sandstone is older)
+      C1: basalt dike cuts shale (crosscutting: shale is older)
+
+It never guesses. The vein and the shale are both younger than the sandstone, but either could have
+come first:
+
+    $ tmp/strata compare examples/quarry.field vein shale
+    Undetermined: the observations don't put vein and shale in order.
+
+`check` only asks whether the observations can all be true:
+
+    $ tmp/strata check examples/quarry.field
+    No conflict in 4 observations.
+
+## Conflicts
+
+The observations in examples/roadcut.field can't all be true:
+
+    # Road cut, north side
+    I1: conglomerate encloses granite
+    S1: shale overlies conglomerate
+    C1: "basalt dike" cuts shale
+    C2: vein cuts conglomerate
+    C3: granite cuts "basalt dike"  # poorly exposed
+
+The command lists a smallest set of them that contradicts itself, so that you know what to recheck:
 
     $ tmp/strata check examples/roadcut.field
     Conflict: these 4 observations can't all be true.
@@ -15,25 +57,85 @@ Build it with `stet build -o tmp/strata`.
       C1: basalt dike cuts shale (crosscutting: shale is older)
       C3: granite cuts basalt dike (crosscutting: basalt dike is older)
 
+While there's a conflict anywhere in the file, `compare` reports it and gives no ages, even for
+features that it doesn't touch. Only you can set an observation aside, by withdrawing it:
+
     $ tmp/strata compare examples/roadcut.field granite shale --withdraw C3
     Withdrawn: C3
     granite is older than shale.
       I1: conglomerate encloses granite (inclusion: granite is older)
       S1: shale overlies conglomerate (superposition: conglomerate is older)
 
-    $ tmp/strata compare examples/roadcut.field vein "basalt dike" --withdraw C3
-    Withdrawn: C3
-    Undetermined: the observations don't put vein and basalt dike in order.
+`--withdraw` can be repeated, and lasts for one run, since the command never changes the file. To
+keep a withdrawal, add the line `withdraw C3` to the file.
 
-While there's a conflict anywhere in the file, `compare` reports it and gives no ages. `--withdraw`
-can be repeated, and lasts for one run, since the command never changes the file. It exits with 0
-for an answer (including "undetermined"), 1 for a conflict, 2 for bad input and 3 if output was lost.
+The command exits with 0 for an answer (including "undetermined"), 1 for a conflict, 2 for bad input
+and 3 if output was lost.
+
+## The field file
+
+A field file is UTF-8 text, with one entry on a line.
+
+| Line | Meaning |
+|-|-|
+| `S1: shale overlies sandstone` | Superposition: the shale is younger. |
+| `C1: "basalt dike" cuts shale` | Crosscutting: the dike is younger. |
+| `I1: conglomerate encloses pebble` | Inclusion: the pebble is older. |
+| `T1: ash correlates tuff` | Correlation: the two are the same age. |
+| `withdraw S1` | S1 no longer counts. This can go anywhere in the file. |
+| `# a note` | A comment, which can also end a line. It needs the space after the `#`. |
+
+Each observation needs its own label. A repeated one is refused at its second observation, with the
+line of its first, even if that's withdrawn. Put straight quotes around a name that has spaces or a
+`#`. Around a label, they take in its colon, as in `"S#1:"`. Any line that can't be read is an error,
+with its number.
+
+Beware that text can be lost without your being told:
+
+- A file that's cut short within its last name is accepted. If `shale` is cut to `sha`, that's taken
+  for another feature, as any misspelling would be, and can hide a conflict.
+- If you join files yourself, and not with `--also`, see that each one ends with a line ending, or a
+  closing comment will swallow the next file's first line.
+
+### One feature, one spelling
+
+One feature under two spellings could hide a conflict. So invisible characters are ignored, and a
+file is refused if a name has a stray quote (`b"`), or only looks like another, as with a Latin and
+a Cyrillic `a`. NOTES.md has the exact rules. A plain misspelling is still a separate feature.
+
+A file is also refused if two features, even in withdrawn observations, differ only by a *slip* of
+one or both of these kinds. The message gives both spellings and their lines.
+
+- They differ in case, in any script, in a run of three or more letters, as do `Shale` and `shale`,
+  or `"Bed 3"` and `"bed 3"`. An accented letter is one letter. In a shorter run case tells beds
+  apart, so `2a` and `2A`, or `Tr` and `TR`, are two features. That holds within a longer name too,
+  so beware: `"Morrison Fm"` and `"morrison fm"` are two features, since `Fm` is a short run.
+- They differ in full stops, commas or semicolons at the end, as do `chalk.` and `chalk`. Elsewhere
+  those count, so `1.2` and `12` are two features.
+
+This refuses a few right files, such as one with both `TRc` and `Trc`. The cure is to rename one
+bed. A slip may go unnoticed if the two names also differ by a look-alike, so `Bed–3` and `bed-3`,
+or `'Shale'` and `shale`, are two features. A name that's always spelled one way is kept as written,
+and has to be asked for with its capitals and its full stop. Labels aren't searched for slips, so
+`S1` and `s1` are two.
 
 ## Ties
 
 A *tie* is your judgment that two features are the same age, such as an ash in a quarry and an ash
 in a cliff. The other observations are *contacts*. Order carries across a tie in both directions,
-and it's cited, counted and withdrawn as a contact is.
+and it's cited, counted and withdrawn as a contact is. This is examples/sections.field:
+
+    # North quarry
+    N1: "north ash" overlies sandstone
+    N2: shale overlies "north ash"
+
+    # South cliff
+    S1: "south ash" overlies limestone
+    S2: coal overlies "south ash"
+
+    T1: "north ash" correlates "south ash"
+
+The tie puts beds of the two outcrops in order:
 
     $ tmp/strata compare examples/sections.field shale limestone
     shale is younger than limestone.
@@ -52,7 +154,8 @@ conflict, but a wrong one can make a feature older than itself, and is then amon
 ## Several files
 
 `--also FILE` pools another file's observations with the first's, for `check` or `compare`. It can
-be repeated, and can go wherever `--withdraw` can.
+be repeated, and can go wherever `--withdraw` can. Here the quarry, the cliff and the tie above are
+each in a file of their own:
 
     $ tmp/strata compare examples/north.field shale limestone --also examples/south.field --also examples/ties.field
     shale is younger than limestone.
@@ -69,44 +172,6 @@ be repeated, and can go wherever `--withdraw` can.
   there's no answer.
 - A repeated label is refused with both of its places, as in
   `strata: south.field: line 3: the label "S1" is already in use on line 2 of north.field`.
-
-## The field file
-
-It's UTF-8 text, with one entry on a line.
-
-| Line | Meaning |
-|-|-|
-| `S1: shale overlies sandstone` | Superposition: the shale is younger. |
-| `C1: "basalt dike" cuts shale` | Crosscutting: the dike is younger. |
-| `I1: conglomerate encloses pebble` | Inclusion: the pebble is older. |
-| `T1: ash correlates tuff` | Correlation: the two are the same age. |
-| `withdraw S1` | S1 no longer counts. This can go anywhere in the file. |
-| `# a note` | A comment, which can also end a line. It needs the space after the `#`. |
-
-Each observation needs its own label. A repeated one is refused at its second observation, with the
-line of its first, even if that's withdrawn. Put straight quotes around a name that has spaces or a
-`#`. Around a label, they take in its colon, as in `"S#1:"`. Any line that can't be read is an error,
-with its number. If you join files yourself, and not with `--also`, see that each one ends with a
-line ending, or a closing comment will swallow the next file's first line.
-
-One feature under two spellings could hide a conflict. So invisible characters are ignored, and a
-file is refused if a name has a stray quote (`b"`), or only looks like another, as with a Latin and
-a Cyrillic `a`. NOTES.md has the exact rules. A plain misspelling is still a separate feature.
-
-A file is also refused if two features, even in withdrawn observations, differ only by a *slip* of
-one or both of these kinds. The message gives both spellings and their lines.
-
-- The case of letters, in any script, in a run of three or more: `Shale` and `shale`, or `"Bed 3"`
-  and `"bed 3"`. An accented letter is one letter. In a shorter run case tells beds apart, so `2a`
-  and `2A`, or `Tr` and `TR`, are two features. That holds within a longer name too, so beware:
-  `"Morrison Fm"` and `"morrison fm"` are two features, since `Fm` is a short run.
-- Full stops, commas or semicolons at the end: `chalk.` and `chalk`. Elsewhere they count, so `1.2`
-  and `12` are two features.
-
-This refuses a few right files, such as one with both `TRc` and `Trc`. The cure is to rename one
-bed. A slip may go unnoticed if the two names also differ by a look-alike. A name that's always
-spelled one way is kept as written, and has to be asked for with its capitals and its full stop.
-Labels aren't affected, so `S1` and `s1` are two.
 
 ## The library
 
@@ -137,7 +202,8 @@ fn main() {
 
 An `AgeOrder` is a snapshot, so build another after changing the notebook. Add a tie with the
 relation `:correlates`. `seen.is_tie()` tells a cited tie from a contact. Only a contact has an
-`older()` and a `younger()` feature, and asking a tie for one panics.
+`older()` and a `younger()` feature, and asking a tie for one panics. Unlike a field file and the
+command line, these calls compare names and labels exactly.
 
 An observation's printed form, `"{seen}"`, is for people, and may not read back from a field file.
 It has no quotes, so `basalt dike` would be refused, and `bed # 3` would be read as `bed`.
@@ -151,21 +217,22 @@ beds takes 0.4 seconds, and one wrong tie among 1,000 boreholes of 1,000 beds ta
 Once an `AgeOrder` is built, a question about nearby beds takes microseconds, whichever is named
 first and whatever the answer. 99,500 of them, on 100 boreholes of 1,000 beds, take 0.2 seconds.
 
-These can still be slow:
+Three things can be slow:
 
-- **A file with two or more mistakes,** where withdrawing any one observation would leave a conflict.
-  That can take quadratic time, above all among many tied boreholes, since it may cost a search from
+- **A file with two or more mistakes** can take quadratic time, if withdrawing any one observation
+  would leave a conflict. It's worst among many tied boreholes, since it may cost a search from
   each. With two mistakes, each of the two surveys above took about three minutes, and 100 boreholes
   of 1,000 beds took a second. Without ties, 10 mistakes among 120,000 observations have taken 9
   seconds, and 300 separate conflicts of 3,000 observations each took 11.
-- **Many questions about features that are far apart,** since each may search the whole survey. From
-  the bottom of one of those 100 boreholes to the top of another takes about 14 milliseconds.
-- **The search for slips,** among names that differ only in `ı` and `i`, or `ß` and `ss`. That's
-  quadratic too, and 2,000 such forms of one name took 4 seconds.
+- **Questions about features that are far apart** may each search the whole survey. One from the
+  bottom of one of those 100 boreholes to the top of another takes about 14 milliseconds.
+- **The search for slips** is quadratic among names that differ only in `ı` and `i`, or `ß` and
+  `ss`, and 2,000 such forms of one name took 4 seconds.
 
 ## What's proved
 
-These hold for every call that returns. An observation *stands* until it's withdrawn.
+Stet's compiler proves these statements for every input, on any call that returns. `stet prove`
+checks them. An observation *stands* until it's withdrawn.
 
 **The reasoning** (src/age_order.stet and src/notebook.stet)
 
@@ -223,21 +290,25 @@ Here an observation stands if one of the files states it, and no file or `--with
 
 ## What's only tested
 
-- That each contact points the right way, and that only `correlates` is a tie, since the proofs take
-  that as their definition. Answers and conflicts are also compared with a model that tries every
-  timeline of up to five features, including those in which some formed together.
-- That a notebook keeps observations and withdrawals in the order of the files and their lines, so
-  that a conflict's earliest tie is the one that comes first there, and "Withdrawn:" is in order.
-- Which other characters count as blank, invisible, quotes or look-alikes. The proofs take those
-  lists as given. The look-alikes are common ones and not all of Unicode's, and don't include `0`
-  and `O`, or `1` and `l`.
-- Which pairs of names differ by a slip. The proofs show that no such pair is missed or made up, but
-  take the definition as given. It's tried on every letter that has a case in Unicode.
-- That the command passes on the library's shortest chain and its order for a conflict, and refuses
+The rest is checked by tests, which `stet test --scripts` runs.
+
+- The proofs take it as given that each contact points the right way, and that only `correlates` is
+  a tie. Tests check that, and compare answers and conflicts with a model that tries every timeline
+  of up to five features, including those in which some formed together.
+- A notebook keeps observations and withdrawals in the order of the files and their lines. So a
+  conflict's earliest tie is the one that comes first there, and "Withdrawn:" is in order.
+- The proofs take as given the lists of characters that count as blank, invisible, quotes or
+  look-alikes. The look-alikes are common ones and not all of Unicode's, and don't include `0` and
+  `O`, or `1` and `l`.
+- The proofs show that no slip is missed or made up, but take its definition as given. That's tried
+  on every letter that has a case in Unicode.
+- The command passes on the library's shortest chain and its order for a conflict, and refuses
   repeated labels and look-alikes across files.
-- Turning the command line into options, and a result into words (src/report.stet). That includes
-  printing "older" and "younger" the right way round, the count in "No conflict", which complaint a
-  badly formed line gets, and the files and line numbers that a refusal prints.
-- That the command exits with 2 only for bad input, and with 3 only if output was lost.
-- Its speed.
-- That calls finish and don't panic. Indexes and sums are checked at run time where they aren't proved.
+- The command line is turned into options, and a result into words (src/report.stet). That includes
+  printing "older" and "younger" the right way round, the count in "No conflict", and the files and
+  line numbers that a refusal prints.
+- Tests check which complaint a badly formed line gets, and which of several faults is refused.
+- The command exits with 2 only for bad input, and with 3 only if output was lost.
+- Scripts time one mistake in large surveys, and batches of questions about nearby beds.
+- Calls aren't proved to finish, or never to panic. Indexes and sums are checked at run time where
+  they aren't proved.
