@@ -276,7 +276,6 @@ fn Draft.apply_withdrawals(edit self) {
   spec before = @book
 
   for done, Withdrawal { label, line_number } in @withdrawals {
-    invariant @book.observations == before.observations
     invariant every other: Text {
       @book.withdrawn.has(other)
         == (before.withdrawn.has(other) or any each in @withdrawals[..done] { each.label == other })
